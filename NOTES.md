@@ -1,0 +1,14 @@
+# Notes
+
+## Open questions
+- **Which samples does a starter's gain come from?** The spec only says so for the total. Here the gains come from the fresh samples too, so they add up to the reach and aren't flattered by the choice. Each starter also reports how many of the choosing samples it newly covered.
+- **Is a link that's added twice one link or two?** Here it's two, each with its own try, as for two groups that share both a newsletter and a meeting.
+
+## Rules that must always hold
+1. Each starter covers the most still-uncovered samples of any eligible node that's left. A tie goes to the node that was added first.
+2. I get as many starters as I asked for, or a refusal. Nobody is chosen twice, and nobody that I ruled out is chosen.
+3. A link is tried at most once per sample.
+4. A sample holds just the nodes that would have reached its target.
+5. The reach that I'm told comes from samples that played no part in choosing the starters.
+6. The error range holds the true reach at least as often as its confidence says.
+7. The same network, options and seed give me the same answer, on any number of cores.
