@@ -3,13 +3,35 @@
 pub module
 
 import ./internal/cascade { Link, Node }
+import ./internal/interval
+import ./internal/sampling { SampleCount }
 
-pub type Problem = bad_chance(F64)
+pub data Options {
+  // Four times as many samples make the error range about half as wide.
+  measuring_samples: Int = 100_000,
+  // How often the error range has to hold the true reach. It's more than 0 and less than 1.
+  confidence: F64 = 0.95,
+  // The same network, options and seed give the same answer.
+  seed: Int = 0,
+}
+
+// The number of nodes that hear the news on average, including the starters. The range is about
+// that average. Any one telling may spread much more, or much less.
+pub data Reach { estimate: F64, low: F64, high: F64 }
+
+pub type Problem =
+  | bad_chance(F64)
+  | bad_confidence(F64)
+  | bad_sample_count(Int)
+  | unknown_node(Text)
 
 Problem is Shown {
   fn text(self) -> Text {
     match self {
       :bad_chance(chance) => "a link's chance has to be from 0 to 1, and {chance} isn't"
+      :bad_confidence(level) => "the confidence has to be between 0 and 1, and {level} isn't"
+      :bad_sample_count(count) => "a number of samples has to be from 1 to 2^32, and {count} isn't"
+      :unknown_node(name) => "the network has no node named \"{name}\""
     }
   }
 }
@@ -36,6 +58,42 @@ pub fn Network.add_link(edit self, from: Str, to: Str, chance: F64) fails Proble
   source = @find_or_add(from)
   target = @find_or_add(to)
   @links_into[target].push(Link { from: source, chance })
+}
+
+// Estimates the reach of starters that you've picked yourself. Naming one twice changes nothing.
+pub fn Network.estimate_reach(self, starters: [Text], options: Options = Options {}) -> Reach
+    fails Problem {
+  options.check()
+  (_, reach) = @measure(@find_all(starters), options)
+  reach
+}
+
+// Returns what each starter adds to the reach of those before it, and the reach of them all.
+fn Network.measure(self, starters: [Node], options: Options) -> (List<F64>, Reach) {
+  // This answer is exact, and an empty network would have no targets to sample.
+  if starters.is_empty() { return ([], Reach { estimate: 0.0, low: 0.0, high: 0.0 }) }
+
+  // The chance of reaching a random target is the share of the network that's reached.
+  nodes = F64(@links_into.size)
+  samples = options.measuring_samples
+  counts = sampling.measure(@links_into, starters, samples, options.seed)
+  gains = counts.map(count => nodes * (F64(count) / F64(samples)))
+  hits = counts.sum()
+  (low, high) = interval.for_chance(hits, samples, options.confidence)
+  estimate = nodes * (F64(hits) / F64(samples))
+  (gains, Reach { estimate, low: nodes * low, high: nodes * high })
+}
+
+fn Options.check(self) {
+  if SampleCount.of(@measuring_samples) is none {
+    fail Problem.bad_sample_count(@measuring_samples)
+  }
+
+  if not 0.0 < @confidence < 1.0 { fail Problem.bad_confidence(@confidence) }
+}
+
+fn Network.find_all(self, names: [Text]) -> List<Node> {
+  names.map(name => @numbers.get(name) else fail Problem.unknown_node(name))
 }
 
 fn Network.find_or_add(edit self, name: Str) -> Node {

@@ -1,0 +1,57 @@
+// Draws random samples. A sample is a random target, and the nodes that would have reached it.
+
+import parallel
+import random
+import ./cascade { Link, Node, Walker }
+
+// Samples are numbered by a u32.
+pub const max_samples = 1 << 32
+pub type SampleCount = Int where 1 <= it <= max_samples
+
+// The work is split into this many batches, which each set up their own scratch space.
+const batch_count = 64
+
+type Purpose = choosing | measuring
+
+// Each sample has a random stream of its own. So samples for different purposes are independent,
+// and it doesn't matter which core draws which.
+fn stream_index(purpose: Purpose, sample: u32) -> Int { 2 * Int(sample) + Int(purpose) }
+
+// Leaves the sample's nodes in `walker.found`.
+fn draw(edit walker: Walker, links_into: [List<Link>], seed: Int, purpose: Purpose, sample: u32) {
+  var rng = random.stream(seed, stream_index(purpose, sample))
+  target = Node(rng.below(links_into.size))
+  walker.walk_back(links_into, target, (to, at) => rng.chance(links_into[to][at].chance))
+}
+
+// Returns where one batch's share of some items starts and ends.
+fn batch_bounds(batch: Size, item_count: Size) -> (Size, Size) {
+  (item_count * batch / batch_count, item_count * (batch + 1) / batch_count)
+}
+
+// Draws the measuring samples. For each starter, returns how many hold it and no earlier starter.
+pub fn measure(
+  links_into: [List<Link>],
+  starters: [Node],
+  sample_count: SampleCount,
+  seed: Int,
+) -> List<Int> {
+  // Each node's place among the starters. The others share a last place.
+  var places = List.filled(links_into.size, starters.size)
+  for place, node in reverse starters { places[node] = place }
+
+  batches = parallel.filled_by(batch_count, batch => {
+    var walker = Walker.new(links_into.size), counts = List.filled(starters.size, 0)
+    (start, end) = batch_bounds(batch, sample_count)
+    for sample in start..end {
+      draw(edit walker, links_into, seed, :measuring, u32(sample))
+      var first = starters.size
+      for node in walker.found { first = min(first, places[node]) }
+      if first < starters.size { counts[first] += 1 }
+    }
+
+    counts
+  })
+
+  List.filled_by(starters.size, place => batches.sum(counts => counts[place]))
+}

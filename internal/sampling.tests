@@ -1,0 +1,45 @@
+type Few = u32 where it < 5
+type FewSamples = Int where 1 <= it <= 150
+
+// Each pair is a link with an even chance.
+fn links_of(pairs: [(Few, Few)]) -> List<List<Link>> {
+  var links_into = List.filled(5, List<Link>())
+  for (from, to) in pairs { links_into[to].push(Link { from, chance: 0.5 }) }
+  links_into
+}
+
+// Draws samples one at a time, each with new scratch space.
+fn plain_samples(
+  links_into: [List<Link>],
+  seed: Int,
+  purpose: Purpose,
+  count: Size,
+) -> List<List<Node>> {
+  List.filled_by(count, sample => {
+    var walker = Walker.new(links_into.size)
+    draw(edit walker, links_into, seed, purpose, u32(sample))
+    walker.found
+  })
+}
+
+test "a measuring sample counts once, for its earliest starter" (
+  pairs: List<(Few, Few)>,
+  starters: List<Few>,
+  count: FewSamples,
+  seed: Int,
+) {
+  links_into = links_of(pairs)
+  var expected = List.filled(starters.size, 0)
+  for sample in plain_samples(links_into, seed, :measuring, count) {
+    if starters.find_where(node => sample.has(node)) is some(place) { expected[place] += 1 }
+  }
+
+  expect measure(links_into, starters.map(node => Node(node)), count, seed) == expected
+}
+
+test "choosing and measuring share no samples" {
+  // With no links, a sample is just its target, and a repeat is unlikely among so many nodes.
+  links_into = List.filled(20_000, List<Link>())
+  choosing = Set.of(plain_samples(links_into, 0, :choosing, 20))
+  expect not choosing.has_any(Set.of(plain_samples(links_into, 0, :measuring, 20)))
+}
