@@ -3,6 +3,7 @@
 import parallel
 import random
 import ./cascade { Link, Node, Walker }
+import ./sample_sets { Block, SampleSet, block_size }
 
 // Samples are numbered by a u32.
 pub const max_samples = 1 << 32
@@ -27,6 +28,50 @@ fn draw(edit walker: Walker, links_into: [List<Link>], seed: Int, purpose: Purpo
 // Returns where one batch's share of some items starts and ends.
 fn batch_bounds(batch: Size, item_count: Size) -> (Size, Size) {
   (item_count * batch / batch_count, item_count * (batch + 1) / batch_count)
+}
+
+// Draws the choosing samples, and returns those that hold each node.
+pub fn gather(links_into: [List<Link>], sample_count: SampleCount, seed: Int) -> List<SampleSet> {
+  batches =
+    parallel.filled_by(batch_count, batch => gather_batch(links_into, sample_count, seed, batch))
+  var samples_of = List.filled(links_into.size, SampleSet.new())
+  for blocks in take batches {
+    for (node, block) in blocks { samples_of[node].push(block) }
+  }
+
+  samples_of
+}
+
+// Returns the blocks of one batch in order, each with the node that it belongs to.
+fn gather_batch(
+  links_into: [List<Link>],
+  sample_count: SampleCount,
+  seed: Int,
+  batch: Size,
+) -> List<(Node, Block)> {
+  var walker = Walker.new(links_into.size), blocks = List<(Node, Block)>()
+
+  // Each node's bits in the current block, and the nodes that have any.
+  var bits = List.filled(links_into.size, u32(0)), seen = List<Node>()
+  (start, end) = batch_bounds(batch, sample_count.ceil_div(block_size))
+  for number in start..end {
+    first = number * block_size
+    for bit in 0..min(block_size, sample_count - first) {
+      draw(edit walker, links_into, seed, :choosing, u32(first + bit))
+      for node in walker.found {
+        if bits[node] == 0 { seen.push(node) }
+        bits[node] |= u32(1) << bit
+      }
+    }
+
+    for node in seen {
+      blocks.push((node, Block { number: u32(number), bits: replace(edit bits[node], 0) }))
+    }
+
+    seen.clear()
+  }
+
+  blocks
 }
 
 // Draws the measuring samples. For each starter, returns how many hold it and no earlier starter.

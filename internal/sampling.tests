@@ -1,3 +1,6 @@
+import ./sample_sets { Covered }
+import ./set_helpers { set_of }
+
 type Few = u32 where it < 5
 type FewSamples = Int where 1 <= it <= 150
 
@@ -20,6 +23,28 @@ fn plain_samples(
     draw(edit walker, links_into, seed, purpose, u32(sample))
     walker.found
   })
+}
+
+test "each node gets just the choosing samples that hold it" (
+  pairs: List<(Few, Few)>,
+  count: FewSamples,
+  seed: Int,
+) {
+  links_into = links_of(pairs)
+  var expected = List.filled(5, List<u8>())
+  for number, sample in plain_samples(links_into, seed, :choosing, count) {
+    for node in sample { expected[node].push(u8(number)) }
+  }
+
+  expect gather(links_into, count, seed) == expected.map(samples => set_of(samples))
+}
+
+test "batches of several blocks lose no samples" {
+  // With no links, each sample holds one node.
+  count = each(2047, 2048, 2049, 10_001)
+  sets = gather(links_of([]), count, 0)
+  expect sets.sum(samples => Covered.new(count).count_new(samples)) == count
+  expect measure(links_of([]), [0, 1, 2, 3, 4], count, 0).sum() == count
 }
 
 test "a measuring sample counts once, for its earliest starter" (
