@@ -3,11 +3,14 @@
 pub module
 
 import ./internal/cascade { Link, Node }
+import ./internal/greedy
 import ./internal/interval
 import ./internal/sampling { SampleCount }
 
 pub data Options {
-  // Four times as many samples make the error range about half as wide.
+  // More samples tell close rivals apart better, and take more time and memory.
+  choosing_samples: Int = 100_000,
+  // The fresh samples. Four times as many make the error range about half as wide.
   measuring_samples: Int = 100_000,
   // How often the error range has to hold the true reach. It's more than 0 and less than 1.
   confidence: F64 = 0.95,
@@ -19,10 +22,24 @@ pub data Options {
 // that average. Any one telling may spread much more, or much less.
 pub data Reach { estimate: F64, low: F64, high: F64 }
 
+pub data Starter {
+  name: Text,
+  // How many more nodes hear the news than with only the earlier starters. It's measured on the
+  // fresh samples, so a starter's gain can come out a little above an earlier one's.
+  gain: F64,
+  // Why it was chosen: the choosing samples that hold it and no earlier starter.
+  newly_covered: Int,
+}
+
+// The starters are in the order that they were chosen, and their gains add up to the estimate.
+pub data Plan { starters: List<Starter>, reach: Reach }
+
 pub type Problem =
   | bad_chance(F64)
   | bad_confidence(F64)
   | bad_sample_count(Int)
+  | bad_starter_count(Int)
+  | too_few_eligible(Size)
   | unknown_node(Text)
 
 Problem is Shown {
@@ -31,6 +48,8 @@ Problem is Shown {
       :bad_chance(chance) => "a link's chance has to be from 0 to 1, and {chance} isn't"
       :bad_confidence(level) => "the confidence has to be between 0 and 1, and {level} isn't"
       :bad_sample_count(count) => "a number of samples has to be from 1 to 2^32, and {count} isn't"
+      :bad_starter_count(count) => "the number of starters can't be negative, and {count} is"
+      :too_few_eligible(count) => "there are more starters to choose than eligible nodes ({count})"
       :unknown_node(name) => "the network has no node named \"{name}\""
     }
   }
@@ -60,12 +79,55 @@ pub fn Network.add_link(edit self, from: Str, to: Str, chance: F64) fails Proble
   @links_into[target].push(Link { from: source, chance })
 }
 
+// Chooses `count` starters, and estimates their reach on fresh samples. If there's an `eligible`
+// list, the starters come from it. The other nodes still hear the news and pass it on.
+pub fn Network.choose_starters(
+  self,
+  count: Int,
+  eligible: [Text]? = none,
+  options: Options = Options {},
+) -> Plan fails Problem {
+  options.check()
+  picks = @pick(count, @mark_eligible(eligible), options.choosing_samples, options.seed)
+  (gains, reach) = @measure(picks.map(pick => pick.node), options)
+  starters = List.filled_by(picks.size, at => Starter {
+    name: @numbers.key_at(picks[at].node),
+    gain: gains[at],
+    newly_covered: picks[at].newly_covered,
+  })
+
+  Plan { starters, reach }
+}
+
 // Estimates the reach of starters that you've picked yourself. Naming one twice changes nothing.
 pub fn Network.estimate_reach(self, starters: [Text], options: Options = Options {}) -> Reach
     fails Problem {
   options.check()
   (_, reach) = @measure(@find_all(starters), options)
   reach
+}
+
+fn Network.mark_eligible(self, eligible: [Text]?) -> List<Bool> {
+  names = eligible else return List.filled(@links_into.size, true)
+  var is_eligible = List.filled(@links_into.size, false)
+  for node in @find_all(names) { is_eligible[node] = true }
+  is_eligible
+}
+
+fn Network.pick(
+  self,
+  count: Int,
+  is_eligible: [Bool],
+  samples: SampleCount,
+  seed: Int,
+) -> List<greedy.Pick> {
+  eligible_count = is_eligible.count(is_set => is_set)
+  if count < 0 { fail Problem.bad_starter_count(count) }
+  if count > eligible_count { fail Problem.too_few_eligible(eligible_count) }
+
+  // An empty network would have no targets to sample.
+  if count == 0 { return [] }
+  greedy.choose(sampling.gather(@links_into, samples, seed), samples, is_eligible, count)
 }
 
 // Returns what each starter adds to the reach of those before it, and the reach of them all.
@@ -85,8 +147,8 @@ fn Network.measure(self, starters: [Node], options: Options) -> (List<F64>, Reac
 }
 
 fn Options.check(self) {
-  if SampleCount.of(@measuring_samples) is none {
-    fail Problem.bad_sample_count(@measuring_samples)
+  for count in [@choosing_samples, @measuring_samples] {
+    if SampleCount.of(count) is none { fail Problem.bad_sample_count(count) }
   }
 
   if not 0.0 < @confidence < 1.0 { fail Problem.bad_confidence(@confidence) }

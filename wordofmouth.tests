@@ -113,3 +113,130 @@ test "an estimate is refused for an unknown name or a bad option" {
     expect network.estimate_reach(["a"], Options { confidence }) fails :bad_confidence(_)
   }
 }
+
+fn names_in(plan: Plan) -> List<Text> { plan.starters.map(starter => starter.name) }
+
+// Each pair is a node and the nodes that it's sure to tell.
+fn sure_network(tellers: [(Str, Str)]) -> Network {
+  var network = Network.new()
+  for (from, listeners) in tellers {
+    for to in listeners.words() { network.add_link(from, to, 1.0) }
+  }
+
+  network
+}
+
+const quick = Options { choosing_samples: 5000, measuring_samples: 5000 }
+
+test "the second starter is the one with new listeners, and not the second loudest" {
+  network = sure_network([("echo", "1 2 3 4"), ("small", "7 8"), ("loud", "1 2 3 4 5 6")])
+  plan = network.choose_starters(2)
+  expect names_in(plan) == ["loud", "small"]
+  expect (plan.starters[0].gain - 7.0).abs() < 0.1 and (plan.starters[1].gain - 3.0).abs() < 0.1
+  expect plan.reach.low <= 10.0 <= plan.reach.high
+}
+
+test "each starter truly adds the most, and its gain is what it adds" {
+  network = network_of(tangle)
+  plan = network.choose_starters(3)
+  var earlier = List<Text>()
+  for starter in plan.starters {
+    reach = true_reach(tangle, earlier + [starter.name])
+    expect network.names().all(rival => true_reach(tangle, earlier + [rival]) <= reach)
+    expect (starter.gain - (reach - true_reach(tangle, earlier))).abs() < 0.04
+    earlier.push(starter.name)
+  }
+}
+
+test "ties go to the node that was added first, even when there's nothing left to gain" {
+  network = sure_network([("m", "z"), ("z", "a"), ("a", "m")])
+  plan = network.choose_starters(3, eligible: ["a", "z", "m"], options: quick)
+  expect plan.starters == [
+    Starter { name: "m", gain: 3.0, newly_covered: 5000 },
+    Starter { name: "z", gain: 0.0, newly_covered: 0 },
+    Starter { name: "a", gain: 0.0, newly_covered: 0 },
+  ]
+}
+
+test "a node that isn't eligible is never chosen, but still passes the news on" {
+  network = sure_network([("mayor", "clerk"), ("clerk", "radio"), ("radio", "1 2"), ("shop", "3")])
+  plan = network.choose_starters(1, eligible: ["shop", "clerk"], options: quick)
+  expect names_in(plan) == ["clerk"] and plan.reach.low <= 4.0 <= plan.reach.high
+}
+
+test "a starter's luck in the choosing samples doesn't flatter its reach" {
+  // Ten nodes with no links reach just themselves. On the 30 samples that chose them, they would
+  // seem to reach over 300.
+  var network = Network.new()
+  for n in 0..1000 { network.add_node("{n}") }
+  var total = 0.0
+  for seed in 0..100 {
+    options = Options { choosing_samples: 30, measuring_samples: 30, seed }
+    plan = network.choose_starters(10, options: options)
+    expect plan.starters.all(starter => starter.newly_covered >= 1)
+    total += plan.reach.estimate
+  }
+
+  expect 4.0 < total / 100.0 < 16.0
+}
+
+type Few = Int where 0 <= it < 5
+type Tenths = Int where 0 <= it <= 10
+
+test "any plan is whole, repeatable, and measured just as hand-picked starters are" (
+  links: List<(Few, Few, Tenths)>,
+  allowed: List<Few>,
+  count: Few,
+  seed: Int,
+) {
+  var network = Network.new()
+  for n in 0..5 { network.add_node("{n}") }
+  for (from, to, tenths) in links { network.add_link("{from}", "{to}", F64(tenths) / 10.0) }
+  eligible = allowed.map(n => "{n}")
+  options = Options { choosing_samples: 70, measuring_samples: 50, seed }
+  if count > Set.of(allowed).size {
+    expect network.choose_starters(count, eligible, options) fails :too_few_eligible(_)
+    return
+  }
+
+  plan = network.choose_starters(count, eligible, options)
+  names = names_in(plan)
+  expect names.size == count and Set.of(names).size == count
+  expect names.all(name => eligible.has(name))
+  expect plan == network.choose_starters(count, eligible.reversed(), options)
+  expect plan.reach == network.estimate_reach(names, options)
+  expect 0.0 <= plan.reach.low <= plan.reach.estimate <= plan.reach.high <= 5.0
+
+  var total = 0.0
+  for starter in plan.starters { total += starter.gain }
+  expect (total - plan.reach.estimate).abs() < 1e-12
+}
+
+test "no starters are a plan too, even in an empty network" {
+  plan = each(Network.new(), network_of(tangle)).choose_starters(0)
+  expect plan == Plan { starters: [], reach: Reach { estimate: 0.0, low: 0.0, high: 0.0 } }
+}
+
+test "a choice that can't be made is refused" {
+  network = network_of(tangle)
+  expect network.choose_starters(-1) fails :bad_starter_count(-1)
+  expect network.choose_starters(7) fails :too_few_eligible(6)
+  expect Network.new().choose_starters(1) fails :too_few_eligible(0)
+  expect network.choose_starters(1, eligible: []) fails :too_few_eligible(0)
+  expect network.choose_starters(2, eligible: ["a", "a"]) fails :too_few_eligible(1)
+  expect network.choose_starters(1, eligible: ["a", "x"]) fails :unknown_node("x")
+  expect network.choose_starters(1, options: Options {
+    choosing_samples: 0,
+  }) fails :bad_sample_count(0)
+}
+
+fn message(problem: Problem) -> Text { "{problem}" }
+
+test message {
+  :bad_chance(30.0)      => "a link's chance has to be from 0 to 1, and 30 isn't"
+  :bad_confidence(95.0)  => "the confidence has to be between 0 and 1, and 95 isn't"
+  :bad_sample_count(0)   => "a number of samples has to be from 1 to 2^32, and 0 isn't"
+  :bad_starter_count(-1) => "the number of starters can't be negative, and -1 is"
+  :too_few_eligible(2)   => "there are more starters to choose than eligible nodes (2)"
+  :unknown_node("x")     => `the network has no node named "x"`
+}
