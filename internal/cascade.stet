@@ -34,8 +34,8 @@ pub fn Walker.walk_back(
   while next < @found.size {
     to = @found[next]
     for at, link in links_into[to] {
-      // Most links fail, and trying one is cheaper than looking up a node in a large network.
-      if passes(to, at) { @add(link.from) }
+      // One branch that is seldom taken is twice as fast as two that are hard to predict.
+      if passes(to, at) & (not @is_found[link.from]) { @add(link.from) }
     }
 
     next += 1
@@ -43,7 +43,6 @@ pub fn Walker.walk_back(
 }
 
 fn Walker.add(edit self, node: Node) {
-  if @is_found[node] { return }
   @is_found[node] = true
   @found.push(node)
 }

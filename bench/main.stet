@@ -1,0 +1,34 @@
+// Times the package on large random networks. The answers go to standard output, and the times to
+// standard error.
+import random
+import wordofmouth { Network, Options }
+
+// Each node has ten links on average, and low-numbered nodes have far more than their share.
+fn random_network(node_count: Size, chance: F64) -> Network {
+  var network = Network.new(), rng = random.new(1)
+  for node in 0..node_count { network.add_node("{node}") }
+  for _ in 0..10 * node_count {
+    from = rng.below(1 + rng.below(node_count))
+    network.add_link("{from}", "{rng.below(node_count)}", chance)
+  }
+
+  network
+}
+
+fn run(node_count: Size, chance: F64, starter_count: Size, samples: Int) {
+  start = Clock.monotonic()
+  network = random_network(node_count, chance)
+  built = Clock.monotonic()
+  options = Options { choosing_samples: samples, measuring_samples: samples }
+  plan = network.choose_starters(starter_count, options: options)
+  Log.line("built in {built - start}, and chose in {Clock.monotonic() - built}")
+
+  Console.print("{node_count} nodes: {plan.reach}")
+  for starter in plan.starters { Console.print("  {starter}") }
+}
+
+fn main() {
+  // In the first network news dies out, so samples are small. In the second it catches on.
+  run(1_000_000, 0.08, 1000, 1_000_000)
+  run(2000, 0.3, 50, 100_000)
+}
