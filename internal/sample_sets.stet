@@ -3,6 +3,8 @@
 // They're kept in blocks of bits, because in a network where news catches on, many nodes are in
 // most samples. Those then cost two bits a sample, and are counted 32 at a time.
 
+part proofs/sample_sets
+
 pub const block_size = 32
 
 // Bit i stands for the sample `block_size * number + i`.
@@ -10,6 +12,9 @@ pub data Block { number: u32, bits: u32 }
 
 // The samples that hold one node. Blocks that would be empty can be left out.
 pub type SampleSet { blocks: List<Block> = [] }
+  claim every j in 0..@blocks.size {
+    every i in 0..j { @blocks[i].number < @blocks[j].number }
+  }
 
 pub fn SampleSet.new() -> SampleSet { SampleSet {} }
 
@@ -24,16 +29,67 @@ pub fn SampleSet.push(edit self, block: Block) {
 pub type Covered { bits: List<u32> }
 
 pub fn Covered.new(sample_count: Size) -> Covered {
+  claim result.capacity() == sample_count.round_up(block_size)
+  claim every sample in 0..result.capacity() { not result.has(sample) }
+
   Covered { bits: List.filled(sample_count.ceil_div(block_size), u32(0)) }
 }
 
 pub fn Covered.add_all(edit self, samples: SampleSet) {
-  for block in samples.blocks { @bits[block.number] |= block.bits }
+  claim @capacity() == (old self).capacity()
+  claim every sample in 0..@capacity() {
+    @has(sample) == ((old self).has(sample) or samples.has(sample))
+  }
+
+  for at, block in samples.blocks {
+    invariant @bits.size == old @bits.size
+    invariant every sample in 0..@capacity() {
+      @has(sample) == ((old self).has(sample) or any_has(samples.blocks[..at], sample))
+    }
+
+    before = @bits[block.number]
+    @bits[block.number] = before | block.bits
+    proof bits_of_union(before, block.bits)
+  }
 }
 
 // Counts the samples in the set that aren't covered yet.
 pub fn Covered.count_new(self, samples: SampleSet) -> Int {
+  claim result
+    == range_list(0, @capacity()).count(sample => samples.has(sample) and not @has(sample))
+
   var count = 0
-  for block in samples.blocks { count += (block.bits & ~@bits[block.number]).count_ones() }
+  spec var done = 0
+  for at, block in samples.blocks {
+    invariant done == if at == 0 { 0 } else { samples.blocks[at - 1].number + 1 }
+    invariant done <= @bits.size
+    invariant count == new_between(self, samples, 0, block_size * done)
+
+    count += (block.bits & ~@bits[block.number]).count_ones()
+    proof gap_adds_nothing(self, samples, done, block.number)
+    proof block_adds_its_bits(self, samples, at)
+    spec done = block.number + 1
+  }
+
+  proof gap_adds_nothing(self, samples, done, @bits.size)
   count
 }
+
+// The claims are written in terms of these definitions, which are never compiled.
+
+pub spec fn SampleSet.has(self, sample: Int) -> Bool { any_has(@blocks, sample) }
+
+// The number of samples that there's room for, which is a whole number of blocks.
+pub spec fn Covered.capacity(self) -> Int { block_size * @bits.size }
+
+pub spec fn Covered.has(self, sample: Int) -> Bool {
+  0 <= sample < @capacity() and has_bit(@bits[sample / block_size], sample % block_size)
+}
+
+spec fn any_has(blocks: [Block], sample: Int) -> Bool {
+  any block in blocks {
+    block.number == sample / block_size and has_bit(block.bits, sample % block_size)
+  }
+}
+
+spec fn has_bit(bits: u32, bit: Int) -> Bool { 0 <= bit < block_size and ((bits >> bit) & 1) == 1 }
