@@ -1,7 +1,9 @@
 // Chooses nodes one at a time, each to cover the most samples that are still uncovered.
 
+part proofs/greedy
+
 import ./cascade { Node }
-import ./sample_sets { Covered, SampleSet }
+import ./sample_sets { Covered, SampleSet, block_size }
 
 // A node, and how many samples it covers that no earlier pick does.
 pub data Pick { node: Node, newly_covered: Int }
@@ -16,8 +18,32 @@ pub fn choose(
 ) -> List<Pick> {
   require is_eligible.size == samples_of.size
 
+  spec end = sample_count.round_up(block_size)
+  claim every at, pick in result { is_best(pick, samples_of, end, is_eligible, result[..at]) }
+  claim result.size <= count
+  claim result.size == count
+    or every node in 0..samples_of.size { not is_left(node, is_eligible, result) }
+
+  // Nobody who was ruled out is chosen, and nobody is chosen twice.
+  claim every pick in result { pick.node < is_eligible.size and is_eligible[pick.node] }
+  claim every j in 0..result.size {
+    every i in 0..j { result[i].node != result[j].node }
+  }
+
   var covered = Covered.new(sample_count), waiting = Heap<Pick>(), picks = List<Pick>()
   for node, samples in samples_of {
+    invariant is_heap(waiting.items(), is_better)
+    invariant every entry in waiting.items() {
+      entry.node < node
+        and is_eligible[entry.node]
+        and entry.newly_covered == gain(entry.node, samples_of, end, [])
+    }
+
+    invariant every other in 0..node {
+      waiting.items().count(entry => entry.node == other) == Int(is_eligible[other])
+    }
+
+    proof counts_agree(covered, node, samples_of, end, [])
     if is_eligible[node] {
       waiting.push(Pick { node: Node(node), newly_covered: covered.count_new(samples) }, is_better)
     }
@@ -26,11 +52,27 @@ pub fn choose(
   // A count in the heap may be out of date, but it can only be too high. So only the best one needs
   // counting again: if it's still right, it beats all the others.
   while picks.size < count {
+    invariant picks.size <= count
+    invariant is_heap(waiting.items(), is_better)
+    invariant covers(covered, samples_of, end, picks)
+    invariant every at, pick in picks { is_best(pick, samples_of, end, is_eligible, picks[..at]) }
+    invariant every entry in waiting.items() {
+      entry.node < samples_of.size
+        and entry.newly_covered >= gain(entry.node, samples_of, end, picks)
+    }
+
+    invariant every node in 0..samples_of.size {
+      waiting.items().count(entry => entry.node == node) == Int(is_left(node, is_eligible, picks))
+    }
+
     best = waiting.pop(is_better) else break
     newly_covered = covered.count_new(samples_of[best.node])
+    proof counts_agree(covered, best.node, samples_of, end, picks)
     if newly_covered < best.newly_covered {
       waiting.push(Pick { node: best.node, newly_covered }, is_better)
     } else {
+      prove is_best(best, samples_of, end, is_eligible, picks)
+      proof gains_only_fall(samples_of, end, picks, best)
       covered.add_all(samples_of[best.node])
       picks.push(best)
     }
@@ -41,4 +83,43 @@ pub fn choose(
 
 fn is_better(a: Pick, b: Pick) -> Bool {
   a.newly_covered > b.newly_covered or (a.newly_covered == b.newly_covered and a.node < b.node)
+}
+
+// The claims are written in terms of these definitions, which are never compiled.
+
+// Whether a pick is the right one to follow the earlier picks.
+spec fn is_best(
+  pick: Pick,
+  samples_of: [SampleSet],
+  end: Int,
+  is_eligible: [Bool],
+  earlier: [Pick],
+) -> Bool {
+  is_left(pick.node, is_eligible, earlier)
+    and pick.newly_covered == gain(pick.node, samples_of, end, earlier)
+    and every rival in 0..samples_of.size {
+      if is_left(rival, is_eligible, earlier) {
+        gain(rival, samples_of, end, earlier) < pick.newly_covered
+          or (gain(rival, samples_of, end, earlier) == pick.newly_covered and rival >= pick.node)
+      }
+    }
+}
+
+// Whether a node is eligible and hasn't been picked.
+spec fn is_left(node: Int, is_eligible: [Bool], picks: [Pick]) -> Bool {
+  0 <= node < is_eligible.size and is_eligible[node] and every pick in picks { pick.node != node }
+}
+
+// The number of samples below `end` that hold the node and none of the picks.
+spec fn gain(node: Int, samples_of: [SampleSet], end: Int, picks: [Pick]) -> Int {
+  range_list(0, end)
+    .count(sample => holds(sample, node, samples_of) and not is_covered(sample, samples_of, picks))
+}
+
+spec fn is_covered(sample: Int, samples_of: [SampleSet], picks: [Pick]) -> Bool {
+  any pick in picks { holds(sample, pick.node, samples_of) }
+}
+
+spec fn holds(sample: Int, node: Int, samples_of: [SampleSet]) -> Bool {
+  0 <= node < samples_of.size and samples_of[node].has(sample)
 }
