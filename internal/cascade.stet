@@ -12,6 +12,15 @@ pub type Walker {
   pub readonly found: List<Node>,
   is_found: List<Bool>,
 }
+  claim every node in @found { node < @is_found.size and @is_found[node] }
+  claim every node, is_found in @is_found {
+    if is_found {
+      any other in @found { other == node }
+    }
+  }
+  claim every j in 0..@found.size {
+    every i in 0..j { @found[i] != @found[j] }
+  }
 
 pub fn Walker.new(node_count: Size) -> Walker {
   Walker { found: [], is_found: List.filled(node_count, false) }
@@ -25,24 +34,121 @@ pub fn Walker.walk_back(
   target: Node,
   passes: fn(Node, Size) -> Bool,
 ) {
-  for node in @found { @is_found[node] = false }
+  // No link is tried twice.
+  claim before try_link(to, at, _) {
+    every try_link(earlier_to, earlier_at, _) returned _ { earlier_to != to or earlier_at != at }
+  }
+
+  // Nobody is missed: every link into a found node is tried, and if it passes, its source is found.
+  claim @found.size > 0 and @found[0] == target
+  claim every to in @found {
+    to < links_into.size and every at in 0..links_into[to].size {
+      any try_link(t, a, _) returned _ { t == to and a == at }
+    }
+  }
+
+  claim every try_link(to, at, _) returned passed {
+    to < links_into.size
+      and at < links_into[to].size
+      and if passed { @found.has(links_into[to][at].from) }
+  }
+
+  // Nobody is found by mistake: each passed the news to a node that was found earlier.
+  claim every i in 1..@found.size {
+    any try_link(to, at, _) returned passed {
+      passed
+        and to < links_into.size
+        and at < links_into[to].size
+        and links_into[to][at].from == @found[i]
+        and @found[..i].has(to)
+    }
+  }
+
+  for done, node in @found {
+    invariant @is_found.size == old @is_found.size
+    invariant every other, is_found in @is_found {
+      if is_found {
+        any i in done..@found.size { @found[i] == other }
+      }
+    }
+
+    @is_found[node] = false
+  }
+
   @found.clear()
   @add(target)
 
   // A node joins the queue only once, so its links are only tried once.
   var next = 0
   while next < @found.size {
+    invariant 0 <= next <= @found.size and @found.size > 0 and @found[0] == target
+    invariant every try_link(t, _, _) returned _ { @found[..next].has(t) }
+    invariant every t in @found[..next] {
+      t < links_into.size and every a in 0..links_into[t].size {
+        any try_link(t2, a2, _) returned _ { t2 == t and a2 == a }
+      }
+    }
+
+    invariant every try_link(t, a, _) returned passed {
+      t < links_into.size
+        and a < links_into[t].size
+        and if passed { @found.has(links_into[t][a].from) }
+    }
+
+    invariant every i in 1..@found.size {
+      any try_link(t, a, _) returned passed {
+        passed
+          and t < links_into.size
+          and a < links_into[t].size
+          and links_into[t][a].from == @found[i]
+          and @found[..i].has(t)
+      }
+    }
+
     to = @found[next]
     for at, link in links_into[to] {
+      invariant next < @found.size and @found[next] == to and @found[0] == target
+      invariant every try_link(t, a, _) returned _ { @found[..next].has(t) or (t == to and a < at) }
+      invariant every t in @found[..next] {
+        t < links_into.size and every a in 0..links_into[t].size {
+          any try_link(t2, a2, _) returned _ { t2 == t and a2 == a }
+        }
+      }
+
+      invariant every a in 0..at {
+        any try_link(t2, a2, _) returned _ { t2 == to and a2 == a }
+      }
+
+      invariant every try_link(t, a, _) returned passed {
+        t < links_into.size
+          and a < links_into[t].size
+          and if passed { @found.has(links_into[t][a].from) }
+      }
+
+      invariant every i in 1..@found.size {
+        any try_link(t, a, _) returned passed {
+          passed
+            and t < links_into.size
+            and a < links_into[t].size
+            and links_into[t][a].from == @found[i]
+            and @found[..i].has(t)
+        }
+      }
+
       // One branch that is seldom taken is twice as fast as two that are hard to predict.
-      if passes(to, at) & (not @is_found[link.from]) { @add(link.from) }
+      if try_link(to, at, passes) & (not @is_found[link.from]) { @add(link.from) }
     }
 
     next += 1
   }
 }
 
+// Claims can't name a closure's calls, so every try goes through here.
+fn try_link(to: Node, at: Size, passes: fn(Node, Size) -> Bool) -> Bool { passes(to, at) }
+
 fn Walker.add(edit self, node: Node) {
+  proved require not @found.has(node)
+
   @is_found[node] = true
   @found.push(node)
 }
