@@ -12,11 +12,17 @@ pub type SampleCount = Int where 1 <= it <= max_samples
 // The work is split into this many batches, which each set up their own scratch space.
 const batch_count = 64
 
-type Purpose = choosing | measuring
+pub type Purpose = choosing | measuring
 
 // Each sample has a random stream of its own. So samples for different purposes are independent,
 // and it doesn't matter which core draws which.
 fn stream_index(purpose: Purpose, sample: u32) -> Int { 2 * Int(sample) + Int(purpose) }
+
+pub proof fn streams_differ(purpose: Purpose, sample: u32, other_purpose: Purpose, other: u32) {
+  require purpose != other_purpose or sample != other
+
+  claim stream_index(purpose, sample) != stream_index(other_purpose, other)
+}
 
 // Leaves the sample's nodes in `walker.found`.
 fn draw(edit walker: Walker, links_into: [List<Link>], seed: Int, purpose: Purpose, sample: u32) {
@@ -49,6 +55,9 @@ fn gather_batch(
   seed: Int,
   batch: Size,
 ) -> List<(Node, Block)> {
+  // Choosing only uses the even streams, and measuring only the odd ones.
+  claim before random.stream(_, index) { index % 2 == 0 }
+
   var walker = Walker.new(links_into.size), blocks = List<(Node, Block)>()
 
   // Each node's bits in the current block, and the nodes that have any.
@@ -82,21 +91,35 @@ pub fn measure(
   seed: Int,
 ) -> List<Int> {
   // Each node's place among the starters. The others share a last place.
-  var places = List.filled(links_into.size, starters.size)
+  var places = List<Size>.filled(links_into.size, starters.size)
   for place, node in reverse starters { places[node] = place }
 
   batches = parallel.filled_by(batch_count, batch => {
-    var walker = Walker.new(links_into.size), counts = List.filled(starters.size, 0)
     (start, end) = batch_bounds(batch, sample_count)
-    for sample in start..end {
-      draw(edit walker, links_into, seed, :measuring, u32(sample))
-      var first = starters.size
-      for node in walker.found { first = min(first, places[node]) }
-      if first < starters.size { counts[first] += 1 }
-    }
-
-    counts
+    measure_batch(links_into, places, starters.size, start, end, seed)
   })
 
   List.filled_by(starters.size, place => batches.sum(counts => counts[place]))
+}
+
+// Returns the counts for the samples from `start` up to `end`.
+fn measure_batch(
+  links_into: [List<Link>],
+  places: [Size],
+  starter_count: Size,
+  start: Size,
+  end: Size,
+  seed: Int,
+) -> List<Int> {
+  claim before random.stream(_, index) { index % 2 == 1 }
+
+  var walker = Walker.new(links_into.size), counts = List.filled(starter_count, 0)
+  for sample in start..end {
+    draw(edit walker, links_into, seed, :measuring, u32(sample))
+    var first = starter_count
+    for node in walker.found { first = min(first, places[node]) }
+    if first < starter_count { counts[first] += 1 }
+  }
+
+  counts
 }
