@@ -61,6 +61,8 @@ pub type Network {
   numbers: Map<Text, Node> = Map(),
   links_into: List<List<Link>> = [],
 }
+  claim @numbers.size == @links_into.size
+  claim every node in 0..@numbers.size { @numbers.value_at(node) == node }
 
 pub fn Network.new() -> Network { Network {} }
 
@@ -87,6 +89,17 @@ pub fn Network.choose_starters(
   eligible: [Text]? = none,
   options: Options = Options {},
 ) -> Plan fails Problem {
+  claim if succeeds { result.starters.size == count }
+  claim if succeeds {
+    every j in 0..result.starters.size {
+      every i in 0..j { result.starters[i].name != result.starters[j].name }
+    }
+  }
+
+  claim if succeeds and eligible is some(names) {
+    every starter in result.starters { names.has(starter.name) }
+  }
+
   options.check()
   picks = @pick(count, @mark_eligible(eligible), options.choosing_samples, options.seed)
   (gains, reach) = @measure(picks.map(pick => pick.node), options)
@@ -108,6 +121,13 @@ pub fn Network.estimate_reach(self, starters: [Text], options: Options = Options
 }
 
 fn Network.mark_eligible(self, eligible: [Text]?) -> List<Bool> {
+  claim if succeeds { result.size == @numbers.size }
+  claim if succeeds {
+    every node, is_set in result {
+      is_set == if eligible is some(names) { names.has(@numbers.key_at(node)) } else { true }
+    }
+  }
+
   names = eligible else return List.filled(@links_into.size, true)
   var is_eligible = List.filled(@links_into.size, false)
   for node in @find_all(names) { is_eligible[node] = true }

@@ -20,9 +20,7 @@ pub fn choose(
 
   spec end = sample_count.round_up(block_size)
   claim every at, pick in result { is_best(pick, samples_of, end, is_eligible, result[..at]) }
-  claim result.size <= count
-  claim result.size == count
-    or every node in 0..samples_of.size { not is_left(node, is_eligible, result) }
+  claim result.size == min(count, is_eligible.count(is_set => is_set))
 
   // Nobody who was ruled out is chosen, and nobody is chosen twice.
   claim every pick in result { pick.node < is_eligible.size and is_eligible[pick.node] }
@@ -32,6 +30,7 @@ pub fn choose(
 
   var covered = Covered.new(sample_count), waiting = Heap<Pick>(), picks = List<Pick>()
   for node, samples in samples_of {
+    invariant waiting.size == is_eligible[..node].count(is_set => is_set)
     invariant is_heap(waiting.items(), is_better)
     invariant every entry in waiting.items() {
       entry.node < node
@@ -53,6 +52,7 @@ pub fn choose(
   // counting again: if it's still right, it beats all the others.
   while picks.size < count {
     invariant picks.size <= count
+    invariant picks.size + waiting.size == is_eligible.count(is_set => is_set)
     invariant is_heap(waiting.items(), is_better)
     invariant covers(covered, samples_of, end, picks)
     invariant every at, pick in picks { is_best(pick, samples_of, end, is_eligible, picks[..at]) }
