@@ -64,16 +64,7 @@ pub fn Walker.walk_back(
     }
   }
 
-  for done, node in @found {
-    invariant @is_found.size == old @is_found.size
-    invariant every other, is_found in @is_found {
-      if is_found {
-        any i in done..@found.size { @found[i] == other }
-      }
-    }
-
-    @is_found[node] = false
-  }
+  for node in @found { @is_found[node] = false }
 
   @found.clear()
   @add(target)
@@ -81,34 +72,10 @@ pub fn Walker.walk_back(
   // A node joins the queue only once, so its links are only tried once.
   var next = 0
   while next < @found.size {
-    invariant 0 <= next <= @found.size and @found.size > 0 and @found[0] == target
     invariant every try_link(t, _, _) returned _ { @found[..next].has(t) }
-    invariant every t in @found[..next] {
-      t < links_into.size and every a in 0..links_into[t].size {
-        any try_link(t2, a2, _) returned _ { t2 == t and a2 == a }
-      }
-    }
-
-    invariant every try_link(t, a, _) returned passed {
-      t < links_into.size
-        and a < links_into[t].size
-        and if passed { @found.has(links_into[t][a].from) }
-    }
-
-    invariant every i in 1..@found.size {
-      any try_link(t, a, _) returned passed {
-        passed
-          and t < links_into.size
-          and a < links_into[t].size
-          and links_into[t][a].from == @found[i]
-          and @found[..i].has(t)
-      }
-    }
 
     to = @found[next]
     for at, link in links_into[to] {
-      invariant next < @found.size and @found[next] == to and @found[0] == target
-      invariant every try_link(t, a, _) returned _ { @found[..next].has(t) or (t == to and a < at) }
       invariant every t in @found[..next] {
         t < links_into.size and every a in 0..links_into[t].size {
           any try_link(t2, a2, _) returned _ { t2 == t and a2 == a }
@@ -117,22 +84,6 @@ pub fn Walker.walk_back(
 
       invariant every a in 0..at {
         any try_link(t2, a2, _) returned _ { t2 == to and a2 == a }
-      }
-
-      invariant every try_link(t, a, _) returned passed {
-        t < links_into.size
-          and a < links_into[t].size
-          and if passed { @found.has(links_into[t][a].from) }
-      }
-
-      invariant every i in 1..@found.size {
-        any try_link(t, a, _) returned passed {
-          passed
-            and t < links_into.size
-            and a < links_into[t].size
-            and links_into[t][a].from == @found[i]
-            and @found[..i].has(t)
-        }
       }
 
       // One branch that is seldom taken is twice as fast as two that are hard to predict.

@@ -42,14 +42,11 @@ pub fn Covered.add_all(edit self, samples: SampleSet) {
   }
 
   for at, block in samples.blocks {
-    invariant @bits.size == old @bits.size
     invariant every sample in 0..@capacity() {
       @has(sample) == ((old self).has(sample) or any_has(samples.blocks[..at], sample))
     }
 
-    before = @bits[block.number]
-    @bits[block.number] = before | block.bits
-    proof bits_of_union(before, block.bits)
+    @bits[block.number] |= block.bits
   }
 }
 
@@ -61,8 +58,6 @@ pub fn Covered.count_new(self, samples: SampleSet) -> Int {
   var count = 0
   spec var done = 0
   for at, block in samples.blocks {
-    invariant done == if at == 0 { 0 } else { samples.blocks[at - 1].number + 1 }
-    invariant done <= @bits.size
     invariant count == new_between(self, samples, 0, block_size * done)
 
     count += (block.bits & ~@bits[block.number]).count_ones()

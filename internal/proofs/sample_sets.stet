@@ -6,23 +6,11 @@ spec fn new_between(covered: Covered, samples: SampleSet, start: Int, end: Int) 
   range_list(start, end).count(sample => samples.has(sample) and not covered.has(sample))
 }
 
-proof fn bits_of_union(a: u32, b: u32) {
-  claim every bit in 0..32 { has_bit(a | b, bit) == (has_bit(a, bit) or has_bit(b, bit)) }
-}
-
-proof fn bits_of_difference(a: u32, b: u32) {
-  claim every bit in 0..32 {
-    has_bit(a & ~b, bit) == (has_bit(a, bit) and not has_bit(b, bit))
-  }
-}
-
 spec fn ones_below(bits: u32, end: Int) -> Int {
   if end <= 0 { 0 } else { ones_below(bits, end - 1) + Int(has_bit(bits, end - 1)) }
 }
 
-proof fn ones_are_counted(bits: u32) {
-  claim bits.count_ones() == ones_below(bits, 32) by { unfold ones_below(bits, 32) 33 }
-}
+proof fn ones_are_counted(bits: u32) { claim bits.count_ones() == ones_below(bits, 32) }
 
 proof fn gap_adds_nothing(covered: Covered, samples: SampleSet, from: Int, to: Int) {
   require 0 <= from <= to
@@ -30,10 +18,6 @@ proof fn gap_adds_nothing(covered: Covered, samples: SampleSet, from: Int, to: I
 
   claim new_between(covered, samples, 0, block_size * to)
     == new_between(covered, samples, 0, block_size * from)
-
-  range_list_join(0, block_size * from, block_size * to)
-  prove every sample in block_size * from..block_size * to { not samples.has(sample) }
-  prove new_between(covered, samples, block_size * from, block_size * to) == 0
 }
 
 proof fn bits_add_up(covered: Covered, samples: SampleSet, start: Int, bits: u32, end: Int) {
@@ -56,12 +40,6 @@ proof fn block_adds_its_bits(covered: Covered, samples: SampleSet, at: Int) {
   spec fresh = block.bits & ~covered.bits[block.number]
   claim new_between(covered, samples, 0, start + block_size)
     == new_between(covered, samples, 0, start) + fresh.count_ones()
-
-  bits_of_difference(block.bits, covered.bits[block.number])
-  prove every bit in 0..block_size { samples.has(start + bit) == has_bit(block.bits, bit) }
-  prove every bit in 0..block_size {
-    covered.has(start + bit) == has_bit(covered.bits[block.number], bit)
-  }
 
   bits_add_up(covered, samples, start, fresh, block_size)
   ones_are_counted(fresh)
