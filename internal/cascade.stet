@@ -34,6 +34,8 @@ pub fn Walker.walk_back(
   target: Node,
   passes: fn(Node, Size) -> Bool,
 ) {
+  claim terminates
+
   // No link is tried twice.
   claim before try_link(to, at, _) {
     every try_link(earlier_to, earlier_at, _) returned _ { earlier_to != to or earlier_at != at }
@@ -72,10 +74,13 @@ pub fn Walker.walk_back(
   // A node joins the queue only once, so its links are only tried once.
   var next = 0
   while next < @found.size {
+    decreases @found.size - next + @is_found.count(is_found => not is_found)
     invariant every try_link(t, _, _) returned _ { @found[..next].has(t) }
 
     to = @found[next]
+    spec total = @found.size + @is_found.count(is_found => not is_found)
     for at, link in links_into[to] {
+      invariant @found.size + @is_found.count(is_found => not is_found) == total
       invariant every t in @found[..next] {
         t < links_into.size and every a in 0..links_into[t].size {
           any try_link(t2, a2, _) returned _ { t2 == t and a2 == a }

@@ -19,6 +19,7 @@ pub fn choose(
   require is_eligible.size == samples_of.size
 
   spec end = sample_count.round_up(block_size)
+  claim terminates
   claim every at, pick in result { is_best(pick, samples_of, end, is_eligible, result[..at]) }
   claim result.size == min(count, is_eligible.count(is_set => is_set))
 
@@ -51,6 +52,7 @@ pub fn choose(
   // A count in the heap may be out of date, but it can only be too high. So only the best one needs
   // counting again: if it's still right, it beats all the others.
   while picks.size < count {
+    decreases waiting.items().sum(entry => max(entry.newly_covered, 0) + 1)
     invariant picks.size <= count
     invariant picks.size + waiting.size == is_eligible.count(is_set => is_set)
     invariant is_heap(waiting.items(), is_better)
