@@ -12,3 +12,14 @@
 5. The reach that I'm told comes from samples that played no part in choosing the starters.
 6. The error range holds the true reach at least as often as its confidence says.
 7. The same network, options and seed give me the same answer, on any number of cores.
+
+## Other rules
+- Names are compared exactly, so "Choir" and "choir" are two nodes.
+- Every node counts as one toward the reach, whether or not it's eligible.
+- A link from a node to itself is accepted, and spreads nothing.
+- A link that's refused adds neither of its nodes.
+- A name that's repeated in a list of starters or eligible nodes counts once. An empty `eligible` list allows nobody.
+- Once every sample is covered, the remaining starters are the earliest eligible nodes that are left.
+- No starters reach exactly 0, even in an empty network.
+- The estimate isn't adjusted. With few samples in a large network, it can come out below the number of starters, and the range is then wide.
+- Each sample count is from 1 to 2^32.
