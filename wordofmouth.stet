@@ -2,7 +2,7 @@
 
 pub module
 
-import ./internal/cascade { Link, Node }
+import ./internal/cascade { Link, Node, is_network }
 import ./internal/greedy
 import ./internal/interval
 import ./internal/sampling { SampleCount }
@@ -63,18 +63,46 @@ pub type Network {
 }
   claim @numbers.size == @links_into.size
   claim every node in 0..@numbers.size { @numbers.value_at(node) == node }
+  claim is_network(@links_into)
 
-pub fn Network.new() -> Network { Network {} }
+pub fn Network.new() -> Network {
+  claim result.names().is_empty()
+
+  Network {}
+}
 
 // Returns the names of the nodes, in the order that they were added.
 pub fn Network.names(self) -> List<Text> { @numbers.keys() }
 
 // Adds a node, unless it's already there. Only a node that has no links needs this call.
-pub fn Network.add_node(edit self, name: Str) { _ = @find_or_add(name) }
+pub fn Network.add_node(edit self, name: Str) {
+  claim @names() == with_name((old self).names(), name)
+  claim every node, links in @links_into { identical(links, (old self).links_to(node)) }
+
+  _ = @find_or_add(name)
+}
 
 // Adds a one-way link: once `from` has the news, it passes it to `to` with this chance. Either node
 // is added if it's new. A second link between the same nodes is a second, independent chance.
 pub fn Network.add_link(edit self, from: Str, to: Str, chance: F64) fails Problem {
+  claim if 0.0 <= chance <= 1.0 { succeeds } else { fails :bad_chance(_) }
+  claim if fails { identical(self, old self) }
+  claim if succeeds {
+    @names() == with_name(with_name((old self).names(), from), to)
+  }
+
+  // The network gains just this link, in this direction, and keeps all the others.
+  claim if succeeds {
+    every node, links in @links_into {
+      earlier = (old self).links_to(node)
+      if @names()[node] == to {
+        identical(links, earlier + [Link { from: @numbers[from], chance }])
+      } else {
+        identical(links, earlier)
+      }
+    }
+  }
+
   if not 0.0 <= chance <= 1.0 { fail :bad_chance(chance) }
   source = @find_or_add(from)
   target = @find_or_add(to)
@@ -179,9 +207,24 @@ fn Network.find_all(self, names: [Text]) -> List<Node> {
 }
 
 fn Network.find_or_add(edit self, name: Str) -> Node {
+  claim @names() == with_name((old self).names(), name)
+  claim result < @numbers.size and @numbers.key_at(result) == name
+  claim every node, links in @links_into { identical(links, (old self).links_to(node)) }
+
   if @numbers.get(name) is some(node) { return node }
   node = Node(@links_into.size)
   @numbers[name] = node
   @links_into.push([])
   node
+}
+
+// The claims are written in terms of these definitions, which are never compiled.
+
+spec fn with_name(names: [Text], name: Str) -> [Text] {
+  if names.has(name) { names } else { names + [name] }
+}
+
+// A node that hasn't been added has no links.
+spec fn Network.links_to(self, node: Int) -> [Link] {
+  if 0 <= node < @links_into.size { @links_into[node] } else { [] }
 }

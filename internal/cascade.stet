@@ -5,6 +5,13 @@ pub type Node = u32
 // A link is stored with the node that it leads to, since samples follow links backward.
 pub data Link { from: Node, chance: F64 }
 
+// Whether every node has a number, and every link comes from one of the nodes.
+pub spec fn is_network(links_into: [List<Link>]) -> Bool {
+  links_into.size < 1 << 32 and every links in links_into {
+    every link in links { link.from < links_into.size }
+  }
+}
+
 // Scratch space for one walk after another, so that a walk's cost doesn't depend on the size of the
 // network.
 pub type Walker {
