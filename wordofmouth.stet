@@ -169,6 +169,8 @@ fn Network.pick(
   samples: SampleCount,
   seed: Int,
 ) -> List<greedy.Pick> {
+  proved require is_eligible.size == @numbers.size
+
   eligible_count = is_eligible.count(is_set => is_set)
   if count < 0 { fail Problem.bad_starter_count(count) }
   if count > eligible_count { fail Problem.too_few_eligible(eligible_count) }
@@ -180,6 +182,8 @@ fn Network.pick(
 
 // Returns what each starter adds to the reach of those before it, and the reach of them all.
 fn Network.measure(self, starters: [Node], options: Options) -> (List<F64>, Reach) {
+  proved require every node in starters { node < @numbers.size }
+
   // This answer is exact, and an empty network would have no targets to sample.
   if starters.is_empty() { return ([], Reach { estimate: 0.0, low: 0.0, high: 0.0 }) }
 

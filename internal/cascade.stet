@@ -33,6 +33,17 @@ pub fn Walker.new(node_count: Size) -> Walker {
   Walker { found: [], is_found: List.filled(node_count, false) }
 }
 
+// The number of nodes in the networks that it can walk.
+pub spec fn Walker.node_count(self) -> Size { @is_found.size }
+
+// Forgets the last walk, in a time that only depends on what that walk found.
+pub fn Walker.clear(edit self) {
+  claim identical(self, Walker.new((old self).node_count()))
+
+  for node in @found { @is_found[node] = false }
+  @found.clear()
+}
+
 // Finds the nodes whose news would have reached the target, starting with the target itself.
 // `passes(to, at)` tries the link `links_into[to][at]`, and says whether it passed the news on.
 pub fn Walker.walk_back(
@@ -41,7 +52,10 @@ pub fn Walker.walk_back(
   target: Node,
   passes: fn(Node, Size) -> Bool,
 ) {
+  proved require is_network(links_into), target < links_into.size
+  proved require @node_count() == links_into.size and @found.is_empty()
   claim terminates
+  claim @node_count() == links_into.size
 
   // No link is tried twice.
   claim before try_link(to, at, _) {
@@ -73,9 +87,6 @@ pub fn Walker.walk_back(
     }
   }
 
-  for node in @found { @is_found[node] = false }
-
-  @found.clear()
   @add(target)
 
   // A node joins the queue only once, so its links are only tried once.

@@ -33,6 +33,7 @@ test "each walk finds just the nodes that reach its target" (
   links_into = links_of(arrows)
   var walker = Walker.new(node_count)
   for target in targets {
+    walker.clear()
     walker.walk_back(links_into, target, (to, at) => links_into[to][at].chance == 1.0)
     expected = List.filled_by(node_count, n => Node(n)).filter(n => reaches(arrows, n, target))
     expect walker.found.sorted() == expected

@@ -2,7 +2,7 @@
 
 import parallel
 import random
-import ./cascade { Link, Node, Walker }
+import ./cascade { Link, Node, Walker, is_network }
 import ./sample_sets { Block, SampleSet, block_size }
 
 // Samples are numbered by a u32.
@@ -24,8 +24,43 @@ pub proof fn streams_differ(purpose: Purpose, sample: u32, other_purpose: Purpos
   claim stream_index(purpose, sample) != stream_index(other_purpose, other)
 }
 
-// Leaves the sample's nodes in `walker.found`.
+// Returns a sample's nodes. The claims say what's drawn by naming this, and the code uses `redraw`,
+// which is proved to find the same nodes without setting up new scratch space.
+pub fn nodes_in(links_into: [List<Link>], seed: Int, purpose: Purpose, sample: u32) -> List<Node> {
+  proved require has_targets(links_into)
+
+  var walker = Walker.new(links_into.size)
+  draw(edit walker, links_into, seed, purpose, sample)
+  walker.found
+}
+
+// Leaves the sample's nodes in `walker.found`, whatever the walker was last used for.
+fn redraw(edit walker: Walker, links_into: [List<Link>], seed: Int, purpose: Purpose, sample: u32) {
+  proved require has_targets(links_into), walker.node_count() == links_into.size
+  claim walker.node_count() == links_into.size
+  claim walker.found == nodes_in(links_into, seed, purpose, sample)
+
+  walker.clear()
+  draw(edit walker, links_into, seed, purpose, sample)
+}
+
 fn draw(edit walker: Walker, links_into: [List<Link>], seed: Int, purpose: Purpose, sample: u32) {
+  proved require has_targets(links_into)
+  proved require walker.node_count() == links_into.size and walker.found.is_empty()
+  claim walker.node_count() == links_into.size
+
+  // A sample is one walk on its own stream, and its target is drawn from all the nodes.
+  claim Walker.walk_back.calls.size == 1
+  claim before random.stream(used_seed, index) {
+    used_seed == seed and index == stream_index(purpose, sample)
+  }
+
+  claim random.stream.calls.size == 1
+  claim before random.Rng.below(_, choices) { choices == links_into.size }
+  claim before Walker.walk_back(_, _, target, _) {
+    last random.Rng.below returned drawn and drawn == target
+  }
+
   var rng = random.stream(seed, stream_index(purpose, sample))
   target = Node(rng.below(links_into.size))
   walker.walk_back(links_into, target, (to, at) => rng.chance(links_into[to][at].chance))
@@ -38,6 +73,8 @@ fn batch_bounds(batch: Size, item_count: Size) -> (Size, Size) {
 
 // Draws the choosing samples, and returns those that hold each node.
 pub fn gather(links_into: [List<Link>], sample_count: SampleCount, seed: Int) -> List<SampleSet> {
+  proved require has_targets(links_into)
+
   batches =
     parallel.filled_by(batch_count, batch => gather_batch(links_into, sample_count, seed, batch))
   var samples_of = List.filled(links_into.size, SampleSet.new())
@@ -55,6 +92,8 @@ fn gather_batch(
   seed: Int,
   batch: Size,
 ) -> List<(Node, Block)> {
+  proved require has_targets(links_into)
+
   // Choosing only uses the even streams, and measuring only the odd ones.
   claim before random.stream(_, index) { index % 2 == 0 }
 
@@ -66,7 +105,7 @@ fn gather_batch(
   for number in start..end {
     first = number * block_size
     for bit in 0..min(block_size, sample_count - first) {
-      draw(edit walker, links_into, seed, :choosing, u32(first + bit))
+      redraw(edit walker, links_into, seed, :choosing, u32(first + bit))
       for node in walker.found {
         if bits[node] == 0 { seen.push(node) }
         bits[node] |= u32(1) << bit
@@ -90,6 +129,8 @@ pub fn measure(
   sample_count: SampleCount,
   seed: Int,
 ) -> List<Int> {
+  proved require has_targets(links_into)
+
   // Each node's place among the starters. The others share a last place.
   var places = List<Size>.filled(links_into.size, starters.size)
   for place, node in reverse starters { places[node] = place }
@@ -111,15 +152,22 @@ fn measure_batch(
   end: Size,
   seed: Int,
 ) -> List<Int> {
+  proved require has_targets(links_into)
   claim before random.stream(_, index) { index % 2 == 1 }
 
   var walker = Walker.new(links_into.size), counts = List.filled(starter_count, 0)
   for sample in start..end {
-    draw(edit walker, links_into, seed, :measuring, u32(sample))
+    redraw(edit walker, links_into, seed, :measuring, u32(sample))
     var first = starter_count
     for node in walker.found { first = min(first, places[node]) }
     if first < starter_count { counts[first] += 1 }
   }
 
   counts
+}
+
+// The claims are written in terms of these definitions, which are never compiled.
+
+pub spec fn has_targets(links_into: [List<Link>]) -> Bool {
+  links_into.size > 0 and is_network(links_into)
 }

@@ -18,11 +18,7 @@ fn plain_samples(
   purpose: Purpose,
   count: Size,
 ) -> List<List<Node>> {
-  List.filled_by(count, sample => {
-    var walker = Walker.new(links_into.size)
-    draw(edit walker, links_into, seed, purpose, u32(sample))
-    walker.found
-  })
+  List.filled_by(count, sample => nodes_in(links_into, seed, purpose, u32(sample)))
 }
 
 test "each node gets just the choosing samples that hold it" (
