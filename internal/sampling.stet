@@ -1,9 +1,11 @@
 // Draws random samples. A sample is a random target, and the nodes that would have reached it.
 
+part proofs/sampling
+
 import parallel
 import random
 import ./cascade { Link, Node, Walker, is_network }
-import ./sample_sets { Block, SampleSet, block_size }
+import ./sample_sets { Block, Marks, SampleSet, block_size, file, has_bit, is_in_order, lists }
 
 // Samples are numbered by a u32.
 pub const max_samples = 1 << 32
@@ -28,6 +30,9 @@ pub proof fn streams_differ(purpose: Purpose, sample: u32, other_purpose: Purpos
 // which is proved to find the same nodes without setting up new scratch space.
 pub fn nodes_in(links_into: [List<Link>], seed: Int, purpose: Purpose, sample: u32) -> List<Node> {
   proved require has_targets(links_into)
+  claim never panics
+  claim terminates
+  claim every node in result { node < links_into.size }
 
   var walker = Walker.new(links_into.size)
   draw(edit walker, links_into, seed, purpose, sample)
@@ -66,57 +71,82 @@ fn draw(edit walker: Walker, links_into: [List<Link>], seed: Int, purpose: Purpo
   walker.walk_back(links_into, target, (to, at) => rng.chance(links_into[to][at].chance))
 }
 
-// Returns where one batch's share of some items starts and ends.
-fn batch_bounds(batch: Size, item_count: Size) -> (Size, Size) {
-  (item_count * batch / batch_count, item_count * (batch + 1) / batch_count)
+// Returns where one batch's share of some items starts. The next batch starts where it ends.
+fn batch_start(batch: Size, item_count: SampleCount) -> Size {
+  require batch <= batch_count
+
+  item_count * batch / batch_count
 }
 
 // Draws the choosing samples, and returns those that hold each node.
 pub fn gather(links_into: [List<Link>], sample_count: SampleCount, seed: Int) -> List<SampleSet> {
   proved require has_targets(links_into)
 
-  batches =
-    parallel.filled_by(batch_count, batch => gather_batch(links_into, sample_count, seed, batch))
+  spec drawn = Samples { links_into, seed, purpose: :choosing, count: sample_count }
+  claim result.size == links_into.size
+  claim every node, samples in result {
+    every sample: Int { samples.has(sample) == drawn.holds(sample, node) }
+  }
+
+  claim every samples in result { samples.ends_by(sample_count.ceil_div(block_size)) }
+
+  block_count = sample_count.ceil_div(block_size)
+  batches = parallel.filled_by(batch_count, batch => {
+    (start, end) = (batch_start(batch, block_count), batch_start(batch + 1, block_count))
+    gather_batch(links_into, sample_count, start, end, seed)
+  })
+
   var samples_of = List.filled(links_into.size, SampleSet.new())
-  for blocks in take batches {
-    for (node, block) in blocks { samples_of[node].push(block) }
+  for batch, blocks in take batches {
+    invariant samples_of.size == links_into.size
+    invariant is_filed(samples_of, drawn, batch_start(batch, block_count))
+
+    spec start = batch_start(batch, block_count)
+    spec end = batch_start(batch + 1, block_count)
+    prove are_blocks_of(blocks, drawn, start, end)
+    file(edit samples_of, blocks)
   }
 
   samples_of
 }
 
-// Returns the blocks of one batch in order, each with the node that it belongs to.
+// Returns the blocks from `start` up to `end` in order, each with the node that it belongs to.
 fn gather_batch(
   links_into: [List<Link>],
   sample_count: SampleCount,
+  start: Size,
+  end: Size,
   seed: Int,
-  batch: Size,
 ) -> List<(Node, Block)> {
-  proved require has_targets(links_into)
+  proved require has_targets(links_into), start <= end <= sample_count.ceil_div(block_size)
+
+  spec drawn = Samples { links_into, seed, purpose: :choosing, count: sample_count }
+  claim are_blocks_of(result, drawn, start, end)
 
   // Choosing only uses the even streams, and measuring only the odd ones.
   claim before random.stream(_, index) { index % 2 == 0 }
 
   var walker = Walker.new(links_into.size), blocks = List<(Node, Block)>()
-
-  // Each node's bits in the current block, and the nodes that have any.
-  var bits = List.filled(links_into.size, u32(0)), seen = List<Node>()
-  (start, end) = batch_bounds(batch, sample_count.ceil_div(block_size))
+  var marks = Marks.new(links_into.size)
   for number in start..end {
+    invariant walker.node_count() == links_into.size
+    invariant marks.bits.size == links_into.size and marks.seen.is_empty()
+    invariant are_blocks_of(blocks, drawn, start, number)
+
     first = number * block_size
     for bit in 0..min(block_size, sample_count - first) {
-      redraw(edit walker, links_into, seed, :choosing, u32(first + bit))
-      for node in walker.found {
-        if bits[node] == 0 { seen.push(node) }
-        bits[node] |= u32(1) << bit
+      invariant walker.node_count() == links_into.size and marks.bits.size == links_into.size
+      invariant every node, bits in marks.bits {
+        every other in 0..block_size {
+          has_bit(bits, other) == (other < bit and drawn.holds(first + other, node))
+        }
       }
+
+      redraw(edit walker, links_into, seed, :choosing, u32(first + bit))
+      marks.add(walker.found, bit)
     }
 
-    for node in seen {
-      blocks.push((node, Block { number: u32(number), bits: replace(edit bits[node], 0) }))
-    }
-
-    seen.clear()
+    marks.move_to(edit blocks, u32(number))
   }
 
   blocks
@@ -136,7 +166,7 @@ pub fn measure(
   for place, node in reverse starters { places[node] = place }
 
   batches = parallel.filled_by(batch_count, batch => {
-    (start, end) = batch_bounds(batch, sample_count)
+    (start, end) = (batch_start(batch, sample_count), batch_start(batch + 1, sample_count))
     measure_batch(links_into, places, starters.size, start, end, seed)
   })
 
@@ -170,4 +200,15 @@ fn measure_batch(
 
 pub spec fn has_targets(links_into: [List<Link>]) -> Bool {
   links_into.size > 0 and is_network(links_into)
+}
+
+// The samples that are drawn for one purpose. They're numbered from 0.
+pub data Samples { links_into: [List<Link>], seed: Int, purpose: Purpose, count: Int }
+
+pub spec fn Samples.holds(self, sample: Int, node: Int) -> Bool {
+  opaque
+
+  has_targets(@links_into)
+    and 0 <= sample < min(@count, max_samples)
+    and any found in nodes_in(@links_into, @seed, @purpose, u32(sample)) { found == node }
 }
