@@ -2,10 +2,12 @@
 
 pub module
 
+part internal/proofs/plan
+
 import ./internal/cascade { Link, Node, is_network }
 import ./internal/greedy
 import ./internal/interval
-import ./internal/sampling { SampleCount }
+import ./internal/sampling { SampleCount, Samples }
 
 pub data Options {
   // More samples tell close rivals apart better, and take more time and memory.
@@ -128,6 +130,13 @@ pub fn Network.choose_starters(
     every starter in result.starters { names.has(starter.name) }
   }
 
+  // Each starter covers the most choosing samples that the earlier ones don't.
+  claim if succeeds {
+    every at, starter in result.starters {
+      @is_best(starter, @nodes_of(result.starters)[..at], eligible, @choosing_samples(options))
+    }
+  }
+
   options.check()
   picks = @pick(count, @mark_eligible(eligible), options.choosing_samples, options.seed)
   (gains, reach) = @measure(picks.map(pick => pick.node), options)
@@ -137,6 +146,7 @@ pub fn Network.choose_starters(
     newly_covered: picks[at].newly_covered,
   })
 
+  prove @nodes_of(starters) == picks.map(pick => Int(pick.node))
   Plan { starters, reach }
 }
 
@@ -171,13 +181,23 @@ fn Network.pick(
 ) -> List<greedy.Pick> {
   proved require is_eligible.size == @numbers.size
 
+  spec drawn = Samples { links_into: @links_into, seed, purpose: :choosing, count: samples }
+  claim if succeeds {
+    every at, pick in result {
+      is_best_pick(pick, result.map(each => Int(each.node))[..at], is_eligible, drawn)
+    }
+  }
+
   eligible_count = is_eligible.count(is_set => is_set)
   if count < 0 { fail Problem.bad_starter_count(count) }
   if count > eligible_count { fail Problem.too_few_eligible(eligible_count) }
 
   // An empty network would have no targets to sample.
   if count == 0 { return [] }
-  greedy.choose(sampling.gather(@links_into, samples, seed), samples, is_eligible, count)
+  samples_of = sampling.gather(@links_into, samples, seed)
+  picks = greedy.choose(samples_of, samples, is_eligible, count)
+  proof picks_are_best(picks, samples_of, is_eligible, drawn)
+  picks
 }
 
 // Returns what each starter adds to the reach of those before it, and the reach of them all.
@@ -231,4 +251,45 @@ spec fn with_name(names: [Text], name: Str) -> [Text] {
 // A node that hasn't been added has no links.
 spec fn Network.links_to(self, node: Int) -> [Link] {
   if 0 <= node < @links_into.size { @links_into[node] } else { [] }
+}
+
+spec fn Network.choosing_samples(self, options: Options) -> Samples {
+  Samples {
+    links_into: @links_into,
+    seed: options.seed,
+    purpose: :choosing,
+    count: options.choosing_samples,
+  }
+}
+
+// A node's place in the order that they were added, or -1 if there's no such node.
+spec fn Network.node_of(self, name: Str) -> Int {
+  if @numbers.get(name) is some(node) { node } else { -1 }
+}
+
+spec fn Network.nodes_of(self, starters: [Starter]) -> [Int] {
+  starters.map(starter => @node_of(starter.name))
+}
+
+spec fn is_allowed(name: Str, eligible: [Text]?) -> Bool {
+  if eligible is some(names) { names.has(name) } else { true }
+}
+
+// Whether a starter is the right one to follow the earlier nodes.
+spec fn Network.is_best(
+  self,
+  starter: Starter,
+  earlier: [Int],
+  eligible: [Text]?,
+  drawn: Samples,
+) -> Bool {
+  node = @node_of(starter.name)
+  node >= 0
+    and starter.newly_covered == drawn.newly_covered(node, earlier)
+    and every rival in 0..@numbers.size {
+      if is_allowed(@numbers.key_at(rival), eligible) and not earlier.has(rival) {
+        drawn.newly_covered(rival, earlier) < starter.newly_covered
+          or (drawn.newly_covered(rival, earlier) == starter.newly_covered and rival >= node)
+      }
+    }
 }

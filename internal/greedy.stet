@@ -90,7 +90,7 @@ fn is_better(a: Pick, b: Pick) -> Bool {
 // The claims are written in terms of these definitions, which are never compiled.
 
 // Whether a pick is the right one to follow the earlier picks.
-spec fn is_best(
+pub spec fn is_best(
   pick: Pick,
   samples_of: [SampleSet],
   end: Int,
@@ -113,12 +113,12 @@ spec fn is_left(node: Int, is_eligible: [Bool], picks: [Pick]) -> Bool {
 }
 
 // The number of samples below `end` that hold the node and none of the picks.
-spec fn gain(node: Int, samples_of: [SampleSet], end: Int, picks: [Pick]) -> Int {
+pub spec fn gain(node: Int, samples_of: [SampleSet], end: Int, picks: [Pick]) -> Int {
   range_list(0, end)
     .count(sample => holds(sample, node, samples_of) and not is_covered(sample, samples_of, picks))
 }
 
-spec fn is_covered(sample: Int, samples_of: [SampleSet], picks: [Pick]) -> Bool {
+pub spec fn is_covered(sample: Int, samples_of: [SampleSet], picks: [Pick]) -> Bool {
   any pick in picks { holds(sample, pick.node, samples_of) }
 }
 

@@ -212,3 +212,13 @@ pub spec fn Samples.holds(self, sample: Int, node: Int) -> Bool {
     and 0 <= sample < min(@count, max_samples)
     and any found in nodes_in(@links_into, @seed, @purpose, u32(sample)) { found == node }
 }
+
+// Whether a sample holds any of the nodes.
+pub spec fn Samples.is_covered(self, sample: Int, nodes: [Int]) -> Bool {
+  any node in nodes { @holds(sample, node) }
+}
+
+// The number of samples that hold the node and none of the earlier ones.
+pub spec fn Samples.newly_covered(self, node: Int, earlier: [Int]) -> Int {
+  range_list(0, @count).count(sample => @holds(sample, node) and not @is_covered(sample, earlier))
+}

@@ -1,0 +1,73 @@
+// Why the best picks among sets of sample numbers are the best among the samples that were drawn.
+
+part of wordofmouth
+
+import ../sample_sets { SampleSet, block_size }
+
+spec fn is_best_pick(
+  pick: greedy.Pick,
+  earlier: [Int],
+  is_eligible: [Bool],
+  drawn: Samples,
+) -> Bool {
+  pick.newly_covered == drawn.newly_covered(pick.node, earlier)
+    and every rival in 0..is_eligible.size {
+      if is_eligible[rival] and not earlier.has(rival) {
+        drawn.newly_covered(rival, earlier) < pick.newly_covered
+          or (drawn.newly_covered(rival, earlier) == pick.newly_covered and rival >= pick.node)
+      }
+    }
+}
+
+spec fn are_sets_of(samples_of: [SampleSet], drawn: Samples) -> Bool {
+  every node, samples in samples_of {
+    every sample: Int { samples.has(sample) == drawn.holds(sample, node) }
+  }
+}
+
+proof fn gains_agree(node: Int, picks: [greedy.Pick], samples_of: [SampleSet], drawn: Samples) {
+  require are_sets_of(samples_of, drawn), 0 <= drawn.count <= sampling.max_samples
+  require 0 <= node < samples_of.size, every pick in picks { pick.node < samples_of.size }
+
+  spec end = drawn.count.round_up(block_size)
+  spec earlier = picks.map(pick => Int(pick.node))
+  claim greedy.gain(node, samples_of, end, picks) == drawn.newly_covered(node, earlier)
+
+  prove every sample in 0..end {
+    greedy.is_covered(sample, samples_of, picks) == drawn.is_covered(sample, earlier)
+  }
+
+  prove greedy.gain(node, samples_of, end, picks) == range_list(0, end)
+    .count(sample => drawn.holds(sample, node) and not drawn.is_covered(sample, earlier))
+
+  // The rest of the last block is empty.
+  prove every sample in drawn.count..end { not drawn.holds(sample, node) }
+  prove range_list(drawn.count, end)
+      .count(sample => drawn.holds(sample, node) and not drawn.is_covered(sample, earlier))
+    == 0
+}
+
+proof fn picks_are_best(
+  picks: [greedy.Pick],
+  samples_of: [SampleSet],
+  is_eligible: [Bool],
+  drawn: Samples,
+) {
+  require are_sets_of(samples_of, drawn), 0 <= drawn.count <= sampling.max_samples
+  require is_eligible.size == samples_of.size
+  require every at, pick in picks {
+    greedy.is_best(pick, samples_of, drawn.count.round_up(block_size), is_eligible, picks[..at])
+  }
+
+  claim every at, pick in picks {
+    is_best_pick(pick, picks.map(each => Int(each.node))[..at], is_eligible, drawn)
+  } by {
+    prove picks.map(each => Int(each.node))[..at] == picks[..at].map(each => Int(each.node))
+    prove every node in 0..samples_of.size {
+      greedy.gain(node, samples_of, drawn.count.round_up(block_size), picks[..at])
+        == drawn.newly_covered(node, picks[..at].map(each => Int(each.node)))
+    } by {
+      gains_agree(node, picks[..at], samples_of, drawn)
+    }
+  }
+}
