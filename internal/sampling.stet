@@ -159,38 +159,99 @@ pub fn measure(
   sample_count: SampleCount,
   seed: Int,
 ) -> List<Int> {
-  proved require has_targets(links_into)
+  proved require has_targets(links_into), every node in starters { node < links_into.size }
+
+  spec drawn = Samples { links_into, seed, purpose: :measuring, count: sample_count }
+  claim result.size == starters.size
+  claim every place, count in result {
+    count == drawn.newly_covered(starters[place], starters[..place])
+  }
+
+  // A sample that holds several starters only counts once.
+  claim result.sum() == drawn.covered(starters)
 
   // Each node's place among the starters. The others share a last place.
   var places = List<Size>.filled(links_into.size, starters.size)
-  for place, node in reverse starters { places[node] = place }
+  for place, node in reverse starters {
+    invariant places.size == links_into.size
+    invariant every other, found in places {
+      found == starters.size or (place <= found < starters.size and starters[found] == other)
+    }
+
+    invariant every later in place..starters.size { places[starters[later]] <= later }
+
+    places[node] = place
+  }
 
   batches = parallel.filled_by(batch_count, batch => {
     (start, end) = (batch_start(batch, sample_count), batch_start(batch + 1, sample_count))
-    measure_batch(links_into, places, starters.size, start, end, seed)
+    measure_batch(links_into, starters, places, sample_count, start, end, seed)
   })
 
-  List.filled_by(starters.size, place => batches.sum(counts => counts[place]))
+  var totals = List.filled(starters.size, 0)
+  for batch, counts in batches {
+    invariant are_counts_of(totals, drawn, starters, 0, batch_start(batch, sample_count))
+
+    spec start = batch_start(batch, sample_count)
+    spec end = batch_start(batch + 1, sample_count)
+    prove are_counts_of(counts, drawn, starters, start, end)
+    spec before = totals
+    for place, count in counts {
+      invariant totals.size == starters.size
+      invariant every other, total in totals {
+        total == before[other] + if other < place { counts[other] } else { 0 }
+      }
+
+      totals[place] += count
+    }
+
+    prove every place in 0..starters.size {
+      first_between(drawn, starters, place, 0, end)
+        == first_between(drawn, starters, place, 0, start)
+          + first_between(drawn, starters, place, start, end)
+    }
+  }
+
+  proof counts_add_up(totals, drawn, starters, starters.size)
+  totals
 }
 
 // Returns the counts for the samples from `start` up to `end`.
 fn measure_batch(
   links_into: [List<Link>],
+  starters: [Node],
   places: [Size],
-  starter_count: Size,
+  sample_count: SampleCount,
   start: Size,
   end: Size,
   seed: Int,
 ) -> List<Int> {
-  proved require has_targets(links_into)
+  proved require has_targets(links_into), start <= end <= sample_count
+  proved require places.size == links_into.size and are_places_of(places, starters)
+
+  spec drawn = Samples { links_into, seed, purpose: :measuring, count: sample_count }
+  claim are_counts_of(result, drawn, starters, start, end)
   claim before random.stream(_, index) { index % 2 == 1 }
 
-  var walker = Walker.new(links_into.size), counts = List.filled(starter_count, 0)
+  var walker = Walker.new(links_into.size), counts = List.filled(starters.size, 0)
   for sample in start..end {
+    invariant walker.node_count() == links_into.size
+    invariant are_counts_of(counts, drawn, starters, start, sample)
+
     redraw(edit walker, links_into, seed, :measuring, u32(sample))
-    var first = starter_count
+    var first = starters.size
     for node in walker.found { first = min(first, places[node]) }
-    if first < starter_count { counts[first] += 1 }
+    prove every node: Int {
+      drawn.holds(sample, node) == any found in walker.found { found == node }
+    }
+
+    prove first == starters.size or any node in walker.found { places[node] == first }
+    prove every node in walker.found { first <= places[node] }
+    prove every place in 0..starters.size {
+      is_first(drawn, starters, place, sample) == (place == first)
+    }
+
+    if first < starters.size { counts[first] += 1 }
   }
 
   counts
@@ -221,4 +282,9 @@ pub spec fn Samples.is_covered(self, sample: Int, nodes: [Int]) -> Bool {
 // The number of samples that hold the node and none of the earlier ones.
 pub spec fn Samples.newly_covered(self, node: Int, earlier: [Int]) -> Int {
   range_list(0, @count).count(sample => @holds(sample, node) and not @is_covered(sample, earlier))
+}
+
+// The number of samples that hold any of the nodes.
+pub spec fn Samples.covered(self, nodes: [Int]) -> Int {
+  range_list(0, @count).count(sample => @is_covered(sample, nodes))
 }

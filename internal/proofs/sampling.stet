@@ -24,3 +24,51 @@ spec fn are_blocks_of(blocks: [(Node, Block)], drawn: Samples, start: Int, end: 
       }
     }
 }
+
+// Whether each node has its first place among the starters, or else the place after them all.
+spec fn are_places_of(places: [Size], starters: [Node]) -> Bool {
+  (every node, place in places {
+    place == starters.size or (place < starters.size and starters[place] == node)
+  }) and every place, node in starters { node < places.size and places[node] <= place }
+}
+
+// Whether the starter in this place is the first one that the sample holds.
+spec fn is_first(drawn: Samples, starters: [Int], place: Int, sample: Int) -> Bool {
+  0 <= place < starters.size
+    and drawn.holds(sample, starters[place])
+    and not drawn.is_covered(sample, starters[..place])
+}
+
+spec fn first_between(drawn: Samples, starters: [Int], place: Int, start: Int, end: Int) -> Int {
+  range_list(start, end).count(sample => is_first(drawn, starters, place, sample))
+}
+
+spec fn are_counts_of(
+  counts: [Int],
+  drawn: Samples,
+  starters: [Int],
+  start: Int,
+  end: Int,
+) -> Bool {
+  counts.size == starters.size
+    and every place, count in counts { count == first_between(drawn, starters, place, start, end) }
+}
+
+proof fn counts_add_up(counts: [Int], drawn: Samples, starters: [Int], end: Int) {
+  require are_counts_of(counts, drawn, starters, 0, drawn.count), 0 <= end <= starters.size
+
+  claim counts[..end].sum() == drawn.covered(starters[..end])
+
+  if end > 0 {
+    counts_add_up(counts, drawn, starters, end - 1)
+    prove every sample in 0..drawn.count {
+      Int(drawn.is_covered(sample, starters[..end]))
+        == Int(drawn.is_covered(sample, starters[..end - 1]))
+          + Int(is_first(drawn, starters, end - 1, sample))
+    }
+
+    prove drawn.covered(starters[..end])
+      == drawn.covered(starters[..end - 1])
+        + first_between(drawn, starters, end - 1, 0, drawn.count)
+  }
+}
