@@ -137,6 +137,15 @@ pub fn Network.choose_starters(
     }
   }
 
+  // The gains and the reach are counted on the measuring samples.
+  claim if succeeds {
+    every at, starter in result.starters {
+      @is_gain(starter.gain, @node_of(starter.name), @nodes_of(result.starters)[..at], options)
+    }
+  }
+
+  claim if succeeds { @is_reach(result.reach, @nodes_of(result.starters), options) }
+
   options.check()
   picks = @pick(count, @mark_eligible(eligible), options.choosing_samples, options.seed)
   (gains, reach) = @measure(picks.map(pick => pick.node), options)
@@ -153,8 +162,14 @@ pub fn Network.choose_starters(
 // Estimates the reach of starters that you've picked yourself. Naming one twice changes nothing.
 pub fn Network.estimate_reach(self, starters: [Text], options: Options = Options {}) -> Reach
     fails Problem {
+  claim if succeeds {
+    @is_reach(result, starters.map(name => @node_of(name)), options)
+  }
+
   options.check()
-  (_, reach) = @measure(@find_all(starters), options)
+  nodes = @find_all(starters)
+  prove nodes == starters.map(name => @node_of(name))
+  (_, reach) = @measure(nodes, options)
   reach
 }
 
@@ -203,6 +218,10 @@ fn Network.pick(
 // Returns what each starter adds to the reach of those before it, and the reach of them all.
 fn Network.measure(self, starters: [Node], options: Options) -> (List<F64>, Reach) {
   proved require every node in starters { node < @numbers.size }
+  proved require options.are_valid()
+  claim result.0.size == starters.size
+  claim every at, gain in result.0 { @is_gain(gain, starters[at], starters[..at], options) }
+  claim @is_reach(result.1, starters, options)
 
   // This answer is exact, and an empty network would have no targets to sample.
   if starters.is_empty() { return ([], Reach { estimate: 0.0, low: 0.0, high: 0.0 }) }
@@ -219,6 +238,8 @@ fn Network.measure(self, starters: [Node], options: Options) -> (List<F64>, Reac
 }
 
 fn Options.check(self) {
+  claim succeeds == @are_valid()
+
   for count in [@choosing_samples, @measuring_samples] {
     if SampleCount.of(count) is none { fail Problem.bad_sample_count(count) }
   }
@@ -292,4 +313,42 @@ spec fn Network.is_best(
           or (drawn.newly_covered(rival, earlier) == starter.newly_covered and rival >= node)
       }
     }
+}
+
+spec fn Options.are_valid(self) -> Bool {
+  1 <= @choosing_samples <= 1 << 32
+    and 1 <= @measuring_samples <= 1 << 32
+    and 0.0 < @confidence < 1.0
+}
+
+spec fn Network.measuring_samples(self, options: Options) -> Samples {
+  Samples {
+    links_into: @links_into,
+    seed: options.seed,
+    purpose: :measuring,
+    count: options.measuring_samples,
+  }
+}
+
+// The same share of the nodes as these hits are of the measuring samples.
+spec fn Network.scale_up(self, hits: Int, options: Options) -> F64 {
+  F64(@numbers.size) * (F64(hits) / F64(options.measuring_samples))
+}
+
+spec fn Network.is_gain(self, gain: F64, node: Int, earlier: [Int], options: Options) -> Bool {
+  hits = @measuring_samples(options).newly_covered(node, earlier)
+  identical(gain, @scale_up(hits, options))
+}
+
+spec fn Network.is_reach(self, reach: Reach, starters: [Int], options: Options) -> Bool {
+  if not options.are_valid() { return false }
+  if starters.is_empty() {
+    return identical(reach, Reach { estimate: 0.0, low: 0.0, high: 0.0 })
+  }
+
+  hits = @measuring_samples(options).covered(starters)
+  (low, high) = interval.for_chance(hits, options.measuring_samples, options.confidence)
+  identical(reach.estimate, @scale_up(hits, options))
+    and identical(reach.low, F64(@numbers.size) * low)
+    and identical(reach.high, F64(@numbers.size) * high)
 }
