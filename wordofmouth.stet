@@ -119,6 +119,19 @@ pub fn Network.choose_starters(
   eligible: [Text]? = none,
   options: Options = Options {},
 ) -> Plan fails Problem {
+  spec listed = eligible else []
+  spec eligible_count = @names().count(name => is_allowed(name, eligible))
+
+  // A request is only refused if it can't be met, and the reason that's given is true.
+  claim succeeds == (options.are_valid() and @has_all(listed) and 0 <= count <= eligible_count)
+  claim if fails problem {
+    match problem {
+      :bad_starter_count(asked) => asked == count and count < 0
+      :too_few_eligible(found) => found == eligible_count and found < count
+      else => options.has_problem(problem) or @lacks_name(problem, listed)
+    }
+  }
+
   claim if succeeds { result.starters.size == count }
   claim if succeeds {
     every j in 0..result.starters.size {
@@ -162,6 +175,11 @@ pub fn Network.choose_starters(
 // Estimates the reach of starters that you've picked yourself. Naming one twice changes nothing.
 pub fn Network.estimate_reach(self, starters: [Text], options: Options = Options {}) -> Reach
     fails Problem {
+  claim succeeds == (options.are_valid() and @has_all(starters))
+  claim if fails problem {
+    options.has_problem(problem) or @lacks_name(problem, starters)
+  }
+
   claim if succeeds {
     @is_reach(result, starters.map(name => @node_of(name)), options)
   }
@@ -174,7 +192,11 @@ pub fn Network.estimate_reach(self, starters: [Text], options: Options = Options
 }
 
 fn Network.mark_eligible(self, eligible: [Text]?) -> List<Bool> {
+  claim succeeds == @has_all(eligible else [])
+  claim if fails problem { @lacks_name(problem, eligible else []) }
   claim if succeeds { result.size == @numbers.size }
+  claim if succeeds { result == @names().map(name => is_allowed(name, eligible)) }
+
   claim if succeeds {
     every node, is_set in result {
       is_set == if eligible is some(names) { names.has(@numbers.key_at(node)) } else { true }
@@ -239,6 +261,7 @@ fn Network.measure(self, starters: [Node], options: Options) -> (List<F64>, Reac
 
 fn Options.check(self) {
   claim succeeds == @are_valid()
+  claim if fails problem { @has_problem(problem) }
 
   for count in [@choosing_samples, @measuring_samples] {
     if SampleCount.of(count) is none { fail Problem.bad_sample_count(count) }
@@ -319,6 +342,23 @@ spec fn Options.are_valid(self) -> Bool {
   1 <= @choosing_samples <= 1 << 32
     and 1 <= @measuring_samples <= 1 << 32
     and 0.0 < @confidence < 1.0
+}
+
+spec fn Options.has_problem(self, problem: Problem) -> Bool {
+  match problem {
+    :bad_sample_count(count) =>
+      (count == @choosing_samples or count == @measuring_samples) and not 1 <= count <= 1 << 32
+    :bad_confidence(level) => identical(level, @confidence) and not 0.0 < level < 1.0
+    else => false
+  }
+}
+
+spec fn Network.has_all(self, names: [Text]) -> Bool {
+  every name in names { @names().has(name) }
+}
+
+spec fn Network.lacks_name(self, problem: Problem, names: [Text]) -> Bool {
+  problem is :unknown_node(name) and names.has(name) and not @names().has(name)
 }
 
 spec fn Network.measuring_samples(self, options: Options) -> Samples {
