@@ -2,6 +2,10 @@
 
 pub module
 
+// No input may crash or hang the program that imports this.
+must not panic
+must terminate
+
 part internal/proofs/plan
 
 import ./internal/cascade { Link, Node, is_network }
@@ -160,7 +164,9 @@ pub fn Network.choose_starters(
   claim if succeeds { @is_reach(result.reach, @nodes_of(result.starters), options) }
 
   options.check()
-  picks = @pick(count, @mark_eligible(eligible), options.choosing_samples, options.seed)
+  is_eligible = @mark_eligible(eligible)
+  prove is_eligible == @names().map(name => is_allowed(name, eligible))
+  picks = @pick(count, is_eligible, options.choosing_samples, options.seed)
   (gains, reach) = @measure(picks.map(pick => pick.node), options)
   starters = List.filled_by(picks.size, at => Starter {
     name: @numbers.key_at(picks[at].node),
@@ -195,8 +201,6 @@ fn Network.mark_eligible(self, eligible: [Text]?) -> List<Bool> {
   claim succeeds == @has_all(eligible else [])
   claim if fails problem { @lacks_name(problem, eligible else []) }
   claim if succeeds { result.size == @numbers.size }
-  claim if succeeds { result == @names().map(name => is_allowed(name, eligible)) }
-
   claim if succeeds {
     every node, is_set in result {
       is_set == if eligible is some(names) { names.has(@numbers.key_at(node)) } else { true }
@@ -205,7 +209,15 @@ fn Network.mark_eligible(self, eligible: [Text]?) -> List<Bool> {
 
   names = eligible else return List.filled(@links_into.size, true)
   var is_eligible = List.filled(@links_into.size, false)
-  for node in @find_all(names) { is_eligible[node] = true }
+  nodes = @find_all(names)
+  for at, node in nodes {
+    invariant every other, is_set in is_eligible {
+      is_set == names[..at].has(@numbers.key_at(other))
+    }
+
+    is_eligible[node] = true
+  }
+
   is_eligible
 }
 
@@ -253,6 +265,9 @@ fn Network.measure(self, starters: [Node], options: Options) -> (List<F64>, Reac
   samples = options.measuring_samples
   counts = sampling.measure(@links_into, starters, samples, options.seed)
   gains = counts.map(count => nodes * (F64(count) / F64(samples)))
+  prove every count in counts { count >= 0 }
+  prove counts.sum() <= samples
+  prove every end in 0..=counts.size { 0 <= counts[..end].sum() <= counts.sum() }
   hits = counts.sum()
   (low, high) = interval.for_chance(hits, samples, options.confidence)
   estimate = nodes * (F64(hits) / F64(samples))
@@ -271,6 +286,13 @@ fn Options.check(self) {
 }
 
 fn Network.find_all(self, names: [Text]) -> List<Node> {
+  claim succeeds == @has_all(names)
+  claim if fails problem { @lacks_name(problem, names) }
+  claim if succeeds { result.size == names.size }
+  claim if succeeds {
+    every at, node in result { node < @numbers.size and @numbers.key_at(node) == names[at] }
+  }
+
   names.map(name => @numbers.get(name) else fail Problem.unknown_node(name))
 }
 

@@ -121,7 +121,7 @@ pub fn Walker.walk_back(
 fn try_link(to: Node, at: Size, passes: fn(Node, Size) -> Bool) -> Bool { passes(to, at) }
 
 fn Walker.add(edit self, node: Node) {
-  proved require not @found.has(node)
+  proved require node < @is_found.size and not @found.has(node)
 
   @is_found[node] = true
   @found.push(node)

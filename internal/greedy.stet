@@ -17,6 +17,8 @@ pub fn choose(
   count: Size,
 ) -> List<Pick> {
   require is_eligible.size == samples_of.size
+  proved require samples_of.size <= 1 << 32
+  proved require every samples in samples_of { samples.ends_by(sample_count.ceil_div(block_size)) }
 
   spec end = sample_count.round_up(block_size)
   claim terminates

@@ -12,6 +12,8 @@ pub fn for_chance(hits: Size, trials: Size, confidence: F64) -> (F64, F64) {
 
 // Returns the chance below which this many hits, or more, would come less often than `risk`.
 fn lowest_chance(hits: Size, trials: Size, risk: F64) -> F64 {
+  require hits <= trials
+
   var low = 0.0, high = F64(hits) / F64(trials)
 
   // The answer can be as small as 2^-110, so this leaves enough halvings for all of its digits.
@@ -27,6 +29,8 @@ fn lowest_chance(hits: Size, trials: Size, risk: F64) -> F64 {
 // Returns the probability of at least this many hits. The chance has to be below hits / trials, so
 // that the terms shrink and the sum can stop once they no longer count.
 fn upper_tail(hits: Size, trials: Size, chance: F64) -> F64 {
+  require hits <= trials
+
   misses = trials - hits
   ln_ways = ln_factorial(trials) - ln_factorial(hits) - ln_factorial(misses)
   var term = (ln_ways + F64(hits) * chance.ln() + F64(misses) * (-chance).log1p()).exp()

@@ -142,6 +142,7 @@ pub fn Covered.new(sample_count: Size) -> Covered {
 }
 
 pub fn Covered.add_all(edit self, samples: SampleSet) {
+  proved require samples.ends_by(@capacity() / block_size)
   claim @capacity() == (old self).capacity()
   claim every sample in 0..@capacity() {
     @has(sample) == ((old self).has(sample) or samples.has(sample))
@@ -158,6 +159,7 @@ pub fn Covered.add_all(edit self, samples: SampleSet) {
 
 // Counts the samples in the set that aren't covered yet.
 pub fn Covered.count_new(self, samples: SampleSet) -> Int {
+  proved require samples.ends_by(@capacity() / block_size)
   claim result
     == range_list(0, @capacity()).count(sample => samples.has(sample) and not @has(sample))
 

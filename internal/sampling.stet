@@ -32,6 +32,7 @@ pub fn nodes_in(links_into: [List<Link>], seed: Int, purpose: Purpose, sample: u
   proved require has_targets(links_into)
   claim never panics
   claim terminates
+  claim result.size > 0
   claim every node in result { node < links_into.size }
 
   var walker = Walker.new(links_into.size)
@@ -143,9 +144,11 @@ fn gather_batch(
       }
 
       redraw(edit walker, links_into, seed, :choosing, u32(first + bit))
+      proof found_is_held(walker.found, drawn, first + bit)
       marks.add(walker.found, bit)
     }
 
+    proof one_more_block(blocks, marks, drawn, start, u32(number))
     marks.move_to(edit blocks, u32(number))
   }
 
@@ -241,9 +244,7 @@ fn measure_batch(
     redraw(edit walker, links_into, seed, :measuring, u32(sample))
     var first = starters.size
     for node in walker.found { first = min(first, places[node]) }
-    prove every node: Int {
-      drawn.holds(sample, node) == any found in walker.found { found == node }
-    }
+    proof found_is_held(walker.found, drawn, sample)
 
     prove first == starters.size or any node in walker.found { places[node] == first }
     prove every node in walker.found { first <= places[node] }

@@ -25,6 +25,53 @@ spec fn are_blocks_of(blocks: [(Node, Block)], drawn: Samples, start: Int, end: 
     }
 }
 
+// Importers prove these claims again, without proofs/found/, so the next two lemmas are worth
+// keeping even where a long search could do without them.
+
+proof fn found_is_held(found: [Node], drawn: Samples, sample: Int) {
+  require has_targets(drawn.links_into), 0 <= sample < min(drawn.count, max_samples)
+  require found == nodes_in(drawn.links_into, drawn.seed, drawn.purpose, u32(sample))
+
+  claim every node in 0..drawn.links_into.size {
+    drawn.holds(sample, node) == any other in found { other == node }
+  } by {
+    unfold drawn.holds(sample, node)
+  }
+}
+
+proof fn one_more_block(
+  blocks: [(Node, Block)],
+  marks: Marks,
+  drawn: Samples,
+  start: Int,
+  number: u32,
+) {
+  require 0 <= start <= number, are_blocks_of(blocks, drawn, start, number)
+  require marks.bits.size == drawn.links_into.size
+  require every node, bits in marks.bits {
+    every bit in 0..block_size {
+      has_bit(bits, bit) == drawn.holds(block_size * number + bit, node)
+    }
+  }
+
+  spec added = marks.seen.map(node => (node, Block { number, bits: marks.bits[node] }))
+  claim are_blocks_of(blocks + added, drawn, start, number + 1)
+
+  prove is_in_order(blocks + added)
+  prove every node in 0..marks.bits.size {
+    every sample: Int {
+      lists(added, node, sample) == Block { number, bits: marks.bits[node] }.has(sample)
+    }
+  }
+
+  prove every node in 0..marks.bits.size {
+    every sample: Int {
+      lists(blocks + added, node, sample)
+        == (lists(blocks, node, sample) or lists(added, node, sample))
+    }
+  }
+}
+
 // Whether each node has its first place among the starters, or else the place after them all.
 spec fn are_places_of(places: [Size], starters: [Node]) -> Bool {
   (every node, place in places {
