@@ -90,15 +90,15 @@ pub fn Walker.walk_back(
   @add(target)
 
   // A node joins the queue only once, so its links are only tried once.
-  var next = 0
-  while next < @found.size {
-    decreases @found.size - next + @is_found.count(is_found => not is_found)
+  for next in 0..links_into.size {
+    invariant next <= @found.size
+    invariant @found.size + @is_found.count(is_found => not is_found) == links_into.size
     invariant every try_link(t, _, _) returned _ { @found[..next].has(t) }
 
+    if next == @found.size { break }
     to = @found[next]
-    spec total = @found.size + @is_found.count(is_found => not is_found)
     for at, link in links_into[to] {
-      invariant @found.size + @is_found.count(is_found => not is_found) == total
+      invariant @found.size + @is_found.count(is_found => not is_found) == links_into.size
       invariant every t in @found[..next] {
         t < links_into.size and every a in 0..links_into[t].size {
           any try_link(t2, a2, _) returned _ { t2 == t and a2 == a }
@@ -112,8 +112,6 @@ pub fn Walker.walk_back(
       // One branch that is seldom taken is twice as fast as two that are hard to predict.
       if try_link(to, at, passes) & (not @is_found[link.from]) { @add(link.from) }
     }
-
-    next += 1
   }
 }
 

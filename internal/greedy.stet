@@ -51,35 +51,42 @@ pub fn choose(
     }
   }
 
-  // A count in the heap may be out of date, but it can only be too high. So only the best one needs
-  // counting again: if it's still right, it beats all the others.
-  while picks.size < count {
-    decreases waiting.items().sum(entry => max(entry.newly_covered, 0) + 1)
-    invariant picks.size <= count
+  for done in 0..count {
+    invariant picks.size == done
     invariant picks.size + waiting.size == is_eligible.count(is_set => is_set)
-    invariant is_heap(waiting.items(), is_better)
     invariant covers(covered, samples_of, end, picks)
     invariant every at, pick in picks { is_best(pick, samples_of, end, is_eligible, picks[..at]) }
-    invariant every entry in waiting.items() {
-      entry.node < samples_of.size
-        and entry.newly_covered >= gain(entry.node, samples_of, end, picks)
+    invariant is_queue(waiting.items(), samples_of, end, is_eligible, picks)
+
+    // A count in the heap may be out of date, but it can only be too high. So only the best one
+    // needs counting again: if it's still right, it beats all the others. At worst they're all
+    // corrected.
+    spec size = waiting.size
+    for corrected in 0..waiting.size {
+      invariant waiting.size == size
+      invariant is_queue(waiting.items(), samples_of, end, is_eligible, picks)
+      invariant waiting.items()
+          .count(entry => entry.newly_covered != gain(entry.node, samples_of, end, picks))
+        <= size - corrected
+
+      first = waiting.peek() else break
+      newly_covered = covered.count_new(samples_of[first.node])
+      proof counts_agree(covered, first.node, samples_of, end, picks)
+      if newly_covered == first.newly_covered { break }
+      waiting.replace_first(Pick { node: first.node, newly_covered }, is_better)
     }
 
-    invariant every node in 0..samples_of.size {
-      waiting.items().count(entry => entry.node == node) == Int(is_left(node, is_eligible, picks))
+    spec queue = waiting.items()
+    prove if queue.size > 0 {
+      queue[0].newly_covered == gain(queue[0].node, samples_of, end, picks)
     }
 
     best = waiting.pop(is_better) else break
-    newly_covered = covered.count_new(samples_of[best.node])
-    proof counts_agree(covered, best.node, samples_of, end, picks)
-    if newly_covered < best.newly_covered {
-      waiting.push(Pick { node: best.node, newly_covered }, is_better)
-    } else {
-      prove is_best(best, samples_of, end, is_eligible, picks)
-      proof gains_only_fall(samples_of, end, picks, best)
-      covered.add_all(samples_of[best.node])
-      picks.push(best)
-    }
+    prove best.newly_covered == gain(best.node, samples_of, end, picks)
+    proof first_is_best(best, queue, samples_of, end, is_eligible, picks)
+    proof gains_only_fall(samples_of, end, picks, best)
+    covered.add_all(samples_of[best.node])
+    picks.push(best)
   }
 
   picks

@@ -8,6 +8,24 @@ spec fn covers(covered: Covered, samples_of: [SampleSet], end: Int, picks: [Pick
     and every sample in 0..end { covered.has(sample) == is_covered(sample, samples_of, picks) }
 }
 
+// Whether the heap has each node that's left just once, with a count that isn't too low.
+spec fn is_queue(
+  entries: [Pick],
+  samples_of: [SampleSet],
+  end: Int,
+  is_eligible: [Bool],
+  picks: [Pick],
+) -> Bool {
+  is_heap(entries, is_better)
+    and (every entry in entries {
+      entry.node < samples_of.size
+        and entry.newly_covered >= gain(entry.node, samples_of, end, picks)
+    })
+    and every node in 0..samples_of.size {
+      entries.count(entry => entry.node == node) == Int(is_left(node, is_eligible, picks))
+    }
+}
+
 proof fn counts_agree(
   covered: Covered,
   node: Int,
@@ -25,4 +43,19 @@ proof fn gains_only_fall(samples_of: [SampleSet], end: Int, picks: [Pick], next:
   claim every node in 0..samples_of.size {
     gain(node, samples_of, end, picks + [next]) <= gain(node, samples_of, end, picks)
   }
+}
+
+proof fn first_is_best(
+  first: Pick,
+  entries: [Pick],
+  samples_of: [SampleSet],
+  end: Int,
+  is_eligible: [Bool],
+  picks: [Pick],
+) {
+  require is_queue(entries, samples_of, end, is_eligible, picks), entries.has(first)
+  require every entry in entries { not is_better(entry, first) }
+  require first.newly_covered == gain(first.node, samples_of, end, picks)
+
+  claim is_best(first, samples_of, end, is_eligible, picks)
 }
