@@ -45,12 +45,13 @@ pub fn Walker.clear(edit self) {
 }
 
 // Finds the nodes whose news would have reached the target, starting with the target itself.
-// `passes(to, at)` tries the link `links_into[to][at]`, and says whether it passed the news on.
+// `passes(to, at, chance)` tries the link `links_into[to][at]`, which has that chance, and says
+// whether it passed the news on.
 pub fn Walker.walk_back(
   edit self,
   links_into: [List<Link>],
   target: Node,
-  passes: fn(Node, Size) -> Bool,
+  passes: fn(Node, Size, F64) -> Bool,
 ) {
   proved require is_network(links_into), target < links_into.size
   proved require @node_count() == links_into.size and @found.is_empty()
@@ -58,19 +59,26 @@ pub fn Walker.walk_back(
   claim @node_count() == links_into.size
 
   // No link is tried twice.
-  claim before try_link(to, at, _) {
-    every try_link(earlier_to, earlier_at, _) returned _ { earlier_to != to or earlier_at != at }
+  claim before try_link(to, at, _, _) {
+    every try_link(earlier_to, earlier_at, _, _) returned _ { earlier_to != to or earlier_at != at }
+  }
+
+  // Each link is tried at its own chance.
+  claim before try_link(to, at, chance, _) {
+    to < links_into.size
+      and at < links_into[to].size
+      and identical(chance, links_into[to][at].chance)
   }
 
   // Nobody is missed: every link into a found node is tried, and if it passes, its source is found.
   claim @found.size > 0 and @found[0] == target
   claim every to in @found {
     to < links_into.size and every at in 0..links_into[to].size {
-      any try_link(t, a, _) returned _ { t == to and a == at }
+      any try_link(t, a, _, _) returned _ { t == to and a == at }
     }
   }
 
-  claim every try_link(to, at, _) returned passed {
+  claim every try_link(to, at, _, _) returned passed {
     to < links_into.size
       and at < links_into[to].size
       and if passed { @found.has(links_into[to][at].from) }
@@ -78,7 +86,7 @@ pub fn Walker.walk_back(
 
   // Nobody is found by mistake: each passed the news to a node that was found earlier.
   claim every i in 1..@found.size {
-    any try_link(to, at, _) returned passed {
+    any try_link(to, at, _, _) returned passed {
       passed
         and to < links_into.size
         and at < links_into[to].size
@@ -93,7 +101,7 @@ pub fn Walker.walk_back(
   for next in 0..links_into.size {
     invariant next <= @found.size
     invariant @found.size + @is_found.count(is_found => not is_found) == links_into.size
-    invariant every try_link(t, _, _) returned _ { @found[..next].has(t) }
+    invariant every try_link(t, _, _, _) returned _ { @found[..next].has(t) }
 
     if next == @found.size { break }
     to = @found[next]
@@ -101,22 +109,24 @@ pub fn Walker.walk_back(
       invariant @found.size + @is_found.count(is_found => not is_found) == links_into.size
       invariant every t in @found[..next] {
         t < links_into.size and every a in 0..links_into[t].size {
-          any try_link(t2, a2, _) returned _ { t2 == t and a2 == a }
+          any try_link(t2, a2, _, _) returned _ { t2 == t and a2 == a }
         }
       }
 
       invariant every a in 0..at {
-        any try_link(t2, a2, _) returned _ { t2 == to and a2 == a }
+        any try_link(t2, a2, _, _) returned _ { t2 == to and a2 == a }
       }
 
       // One branch that is seldom taken is twice as fast as two that are hard to predict.
-      if try_link(to, at, passes) & (not @is_found[link.from]) { @add(link.from) }
+      if try_link(to, at, link.chance, passes) & (not @is_found[link.from]) { @add(link.from) }
     }
   }
 }
 
 // Claims can't name a closure's calls, so every try goes through here.
-fn try_link(to: Node, at: Size, passes: fn(Node, Size) -> Bool) -> Bool { passes(to, at) }
+fn try_link(to: Node, at: Size, chance: F64, passes: fn(Node, Size, F64) -> Bool) -> Bool {
+  passes(to, at, chance)
+}
 
 fn Walker.add(edit self, node: Node) {
   proved require node < @is_found.size and not @found.has(node)

@@ -34,7 +34,7 @@ test "each walk finds just the nodes that reach its target" (
   var walker = Walker.new(node_count)
   for target in targets {
     walker.clear()
-    walker.walk_back(links_into, target, (to, at) => links_into[to][at].chance == 1.0)
+    walker.walk_back(links_into, target, (_, _, chance) => chance == 1.0)
     expected = List.filled_by(node_count, n => Node(n)).filter(n => reaches(arrows, n, target))
     expect walker.found.sorted() == expected
   }
@@ -43,9 +43,9 @@ test "each walk finds just the nodes that reach its target" (
 test "no link is tried twice" (arrows: List<Arrow>, target: Few) {
   links_into = links_of(arrows)
   var walker = Walker.new(node_count), tries = List<(Node, Size)>()
-  walker.walk_back(links_into, target, (to, at) => {
+  walker.walk_back(links_into, target, (to, at, chance) => {
     tries.push((to, at))
-    links_into[to][at].chance == 1.0
+    chance == 1.0
   })
 
   expect Set.of(tries).size == tries.size
@@ -55,7 +55,7 @@ test "a node that's reached by two paths has its link tried once" {
   pairs: List<(Few, Few)> = [(1, 0), (2, 0), (3, 1), (3, 2), (4, 3), (0, 4)]
   links_into = links_of(pairs.map(((from, to)) => Arrow { from, to, is_open: true }))
   var walker = Walker.new(node_count), tries = 0
-  walker.walk_back(links_into, 0, (_, _) => {
+  walker.walk_back(links_into, 0, (_, _, _) => {
     tries += 1
     true
   })

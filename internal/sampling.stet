@@ -69,7 +69,7 @@ fn draw(edit walker: Walker, links_into: [List<Link>], seed: Int, purpose: Purpo
 
   var rng = random.stream(seed, stream_index(purpose, sample))
   target = Node(rng.below(links_into.size))
-  walker.walk_back(links_into, target, (to, at) => rng.chance(links_into[to][at].chance))
+  walker.walk_back(links_into, target, (_, _, chance) => rng.chance(chance))
 }
 
 // Returns where one batch's share of some items starts. The next batch starts where it ends.
