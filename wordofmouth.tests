@@ -212,6 +212,34 @@ test "any plan is whole, repeatable, and measured just as hand-picked starters a
   expect (total - plan.reach.estimate).abs() < 1e-12
 }
 
+type FewLinks = List<(Few, Few, Tenths)> where it.size <= 7
+
+fn arrows_of(links: [(Few, Few, Tenths)]) -> List<Arrow> {
+  links.map(((from, to, tenths)) => Arrow {
+    from: "{from}",
+    to: "{to}",
+    chance: F64(tenths) / 10.0,
+  })
+}
+
+// No proof covers the odds. By luck alone, this would fail once in a trillion runs.
+test "in any small network, the range holds the true reach" (
+  links: FewLinks,
+  chosen: List<Few>,
+  seed: Int,
+) {
+  arrows = arrows_of(links)
+  var network = network_of(arrows)
+  for n in 0..5 { network.add_node("{n}") }
+  starters = chosen.map(n => "{n}")
+  options = Options { measuring_samples: 4000, confidence: 1.0 - 1e-12, seed }
+  reach = network.estimate_reach(starters, options)
+
+  // The true reach is a sum of rounded terms, so it can come out just above 5.
+  expect reach.low <= min(true_reach(arrows, starters), 5.0) <= reach.high
+  expect reach.high - reach.low < 0.6
+}
+
 test "no starters are a plan too, even in an empty network" {
   plan = each(Network.new(), network_of(tangle)).choose_starters(0)
   expect plan == Plan { starters: [], reach: Reach { estimate: 0.0, low: 0.0, high: 0.0 } }

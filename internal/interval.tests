@@ -57,3 +57,40 @@ test "the range holds the true chance at least as often as the confidence says" 
     expect held >= confidence
   }
 }
+
+// A grid of chances can step over the worst ones, which are just outside the end of some range.
+test "at each end of a range, the risk is half of what the confidence allows" {
+  trials = each(1, 2, 13, 150)
+  confidence = each(0.01, 0.95, 0.999_999)
+  risk = (1.0 - confidence) / 2.0
+  for hits in 0..=trials {
+    (low, high) = for_chance(hits, trials, confidence)
+    if hits > 0 {
+      expect is_near(total(binomial(trials, low)[hits..]), risk, 1e-7)
+    }
+
+    if hits < trials {
+      expect is_near(total(binomial(trials, high)[..=hits]), risk, 1e-7)
+    }
+  }
+}
+
+// This is what a few starters in a large network get. The limits are from the Poisson distribution.
+test "rare hits among the most trials allowed still give the right range" {
+  trials = 1 << 32
+  (hits, fewest, most) =
+    each((0, 0.0, 3.688_879), (1, 0.025_317_8, 5.571_643), (10, 4.795_389, 18.390_356))
+
+  (low, high) = for_chance(hits, trials, 0.95)
+  expect is_near(low * F64(trials), fewest, 1e-4) and is_near(high * F64(trials), most, 1e-4)
+}
+
+fn is_near(found: F64, expected: F64, share: F64) -> Bool {
+  (found - expected).abs() <= share * expected
+}
+
+fn total(shares: [F64]) -> F64 {
+  var sum = 0.0
+  for share in shares { sum += share }
+  sum
+}
