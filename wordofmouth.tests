@@ -1,3 +1,5 @@
+import random
+
 test "each node is added once, in the order that it's first named" {
   var network = Network.new()
   network.add_link("choir", "scouts", 0.5)
@@ -238,6 +240,83 @@ test "in any small network, the range holds the true reach" (
   // The true reach is a sum of rounded terms, so it can come out just above 5.
   expect reach.low <= min(true_reach(arrows, starters), 5.0) <= reach.high
   expect reach.high - reach.low < 0.6
+}
+
+// The claims take their samples from the package's own code, so this draws them without it. The
+// choosing samples have the even streams, from 0, and the measuring ones have the odd, from 1.
+fn plain_samples(
+  arrows: [Arrow],
+  names: [Text],
+  seed: Int,
+  first: Int,
+  count: Size,
+) -> List<List<Text>> {
+  List.filled_by(count, number => {
+    var rng = random.stream(seed, first + 2 * number)
+    var sample: List<Text> = [names[rng.below(names.size)]], done = 0
+    while done < sample.size {
+      for arrow in arrows {
+        if arrow.to == sample[done] and rng.chance(arrow.chance) { sample.push_unique(arrow.from) }
+      }
+
+      done += 1
+    }
+
+    sample
+  })
+}
+
+fn plain_starters(
+  arrows: [Arrow],
+  names: [Text],
+  eligible: [Text],
+  count: Size,
+  options: Options,
+) -> List<Starter> {
+  var choosing = plain_samples(arrows, names, options.seed, 0, options.choosing_samples)
+  var measuring = plain_samples(arrows, names, options.seed, 1, options.measuring_samples)
+  var left = names.filter(name => eligible.has(name)), starters = List<Starter>()
+  for _ in 0..count {
+    scores = left.map(name => choosing.count(sample => sample.has(name)))
+    newly_covered = scores.max() else panic("a node is left")
+    name = left.remove(scores.find(newly_covered) else panic("the best score is a score"))
+    share = F64(measuring.count(sample => sample.has(name))) / F64(options.measuring_samples)
+    starters.push(Starter { name, gain: F64(names.size) * share, newly_covered })
+    choosing.retain(sample => not sample.has(name))
+    measuring.retain(sample => not sample.has(name))
+  }
+
+  starters
+}
+
+type FewSamples = Int where 1 <= it <= 100
+
+test "a plan is just what the plain version gives" (
+  links: List<(Few, Few, Tenths)>,
+  ruled_out: List<Few>,
+  choosing_samples: FewSamples,
+  measuring_samples: FewSamples,
+  seed: Int,
+) {
+  arrows = arrows_of(links)
+  network = network_of(arrows)
+  if arrows.is_empty() { return }
+  eligible = network.names().filter(name => not ruled_out.any(n => "{n}" == name))
+  options = Options { choosing_samples, measuring_samples, seed }
+  expect network.choose_starters(eligible.size, eligible, options).starters
+    == plain_starters(arrows, network.names(), eligible, eligible.size, options)
+}
+
+test "so is a plan whose batches have several blocks" {
+  network = network_of(tangle)
+  options = Options {
+    choosing_samples: 4500,
+    measuring_samples: 4321,
+    seed: each(Int.min_value(), Int.max_value()),
+  }
+
+  expect network.choose_starters(4, options: options).starters
+    == plain_starters(tangle, network.names(), network.names(), 4, options)
 }
 
 test "no starters are a plan too, even in an empty network" {
