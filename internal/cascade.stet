@@ -30,6 +30,8 @@ pub type Walker {
   }
 
 pub fn Walker.new(node_count: Size) -> Walker {
+  claim result.node_count() == node_count and result.found.is_empty()
+
   Walker { found: [], is_found: List.filled(node_count, false) }
 }
 

@@ -34,6 +34,9 @@ pub fn nodes_in(links_into: [List<Link>], seed: Int, purpose: Purpose, sample: u
   claim terminates
   claim result.size > 0
   claim every node in result { node < links_into.size }
+  claim before random.stream(used_seed, index) {
+    used_seed == seed and index == stream_index(purpose, sample)
+  }
 
   var walker = Walker.new(links_into.size)
   draw(edit walker, links_into, seed, purpose, sample)
