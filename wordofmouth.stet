@@ -191,9 +191,7 @@ pub fn Network.estimate_reach(self, starters: [Text], options: Options = Options
   }
 
   options.check()
-  nodes = @find_all(starters)
-  prove nodes == starters.map(name => @node_of(name))
-  (_, reach) = @measure(nodes, options)
+  (_, reach) = @measure(@find_all(starters), options)
   reach
 }
 
@@ -209,15 +207,7 @@ fn Network.mark_eligible(self, eligible: [Text]?) -> List<Bool> {
 
   names = eligible else return List.filled(@links_into.size, true)
   var is_eligible = List.filled(@links_into.size, false)
-  nodes = @find_all(names)
-  for at, node in nodes {
-    invariant every other, is_set in is_eligible {
-      is_set == names[..at].has(@numbers.key_at(other))
-    }
-
-    is_eligible[node] = true
-  }
-
+  for node in @find_all(names) { is_eligible[node] = true }
   is_eligible
 }
 

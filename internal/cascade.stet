@@ -101,7 +101,6 @@ pub fn Walker.walk_back(
 
   // A node joins the queue only once, so its links are only tried once.
   for next in 0..links_into.size {
-    invariant next <= @found.size
     invariant @found.size + @is_found.count(is_found => not is_found) == links_into.size
     invariant every try_link(t, _, _, _) returned _ { @found[..next].has(t) }
 

@@ -88,8 +88,6 @@ pub fn Marks.move_to(edit self, edit blocks: List<(Node, Block)>, number: u32) {
 
   for at, node in @seen {
     invariant every later in @seen[at..] { @bits[later] == (old @bits)[later] }
-    invariant blocks
-      == old blocks + @seen[..at].map(done => (done, Block { number, bits: (old @bits)[done] }))
 
     blocks.push((node, Block { number, bits: replace(edit @bits[node], 0) }))
   }
@@ -118,17 +116,7 @@ pub fn file(edit samples_of: [SampleSet], blocks: [(Node, Block)]) {
     }
   }
 
-  for at, (node, block) in blocks {
-    invariant every i in at..blocks.size { samples_of[blocks[i].0].ends_by(blocks[i].1.number) }
-    invariant every other, samples in samples_of {
-      every sample: Int {
-        samples.has(sample)
-          == ((old samples_of)[other].has(sample) or lists(blocks[..at], other, sample))
-      }
-    }
-
-    samples_of[node].push(block)
-  }
+  for (node, block) in blocks { samples_of[node].push(block) }
 }
 
 // The samples that are covered so far. It has the bits of every block.

@@ -102,12 +102,8 @@ pub fn gather(links_into: [List<Link>], sample_count: SampleCount, seed: Int) ->
 
   var samples_of = List.filled(links_into.size, SampleSet.new())
   for batch, blocks in take batches {
-    invariant samples_of.size == links_into.size
     invariant is_filed(samples_of, drawn, batch_start(batch, block_count))
 
-    spec start = batch_start(batch, block_count)
-    spec end = batch_start(batch + 1, block_count)
-    prove are_blocks_of(blocks, drawn, start, end)
     file(edit samples_of, blocks)
   }
 
@@ -133,13 +129,13 @@ fn gather_batch(
   var walker = Walker.new(links_into.size), blocks = List<(Node, Block)>()
   var marks = Marks.new(links_into.size)
   for number in start..end {
-    invariant walker.node_count() == links_into.size
     invariant marks.bits.size == links_into.size and marks.seen.is_empty()
+
+    // The blocks so far are right, and the marks only ever hold the current one.
     invariant are_blocks_of(blocks, drawn, start, number)
 
     first = number * block_size
     for bit in 0..min(block_size, sample_count - first) {
-      invariant walker.node_count() == links_into.size and marks.bits.size == links_into.size
       invariant every node, bits in marks.bits {
         every other in 0..block_size {
           has_bit(bits, other) == (other < bit and drawn.holds(first + other, node))
@@ -147,7 +143,6 @@ fn gather_batch(
       }
 
       redraw(edit walker, links_into, seed, :choosing, u32(first + bit))
-      proof found_is_held(walker.found, drawn, first + bit)
       marks.add(walker.found, bit)
     }
 
@@ -179,7 +174,6 @@ pub fn measure(
   // Each node's place among the starters. The others share a last place.
   var places = List<Size>.filled(links_into.size, starters.size)
   for place, node in reverse starters {
-    invariant places.size == links_into.size
     invariant every other, found in places {
       found == starters.size or (place <= found < starters.size and starters[found] == other)
     }
@@ -201,21 +195,7 @@ pub fn measure(
     spec start = batch_start(batch, sample_count)
     spec end = batch_start(batch + 1, sample_count)
     prove are_counts_of(counts, drawn, starters, start, end)
-    spec before = totals
-    for place, count in counts {
-      invariant totals.size == starters.size
-      invariant every other, total in totals {
-        total == before[other] + if other < place { counts[other] } else { 0 }
-      }
-
-      totals[place] += count
-    }
-
-    prove every place in 0..starters.size {
-      first_between(drawn, starters, place, 0, end)
-        == first_between(drawn, starters, place, 0, start)
-          + first_between(drawn, starters, place, start, end)
-    }
+    for place, count in counts { totals[place] += count }
   }
 
   proof counts_add_up(totals, drawn, starters, starters.size)
@@ -241,7 +221,6 @@ fn measure_batch(
 
   var walker = Walker.new(links_into.size), counts = List.filled(starters.size, 0)
   for sample in start..end {
-    invariant walker.node_count() == links_into.size
     invariant are_counts_of(counts, drawn, starters, start, sample)
 
     redraw(edit walker, links_into, seed, :measuring, u32(sample))
@@ -251,9 +230,6 @@ fn measure_batch(
 
     prove first == starters.size or any node in walker.found { places[node] == first }
     prove every node in walker.found { first <= places[node] }
-    prove every place in 0..starters.size {
-      is_first(drawn, starters, place, sample) == (place == first)
-    }
 
     if first < starters.size { counts[first] += 1 }
   }

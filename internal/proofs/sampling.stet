@@ -25,17 +25,12 @@ spec fn are_blocks_of(blocks: [(Node, Block)], drawn: Samples, start: Int, end: 
     }
 }
 
-// Importers prove these claims again, without proofs/found/, so the next two lemmas are worth
-// keeping even where a long search could do without them.
-
 proof fn found_is_held(found: [Node], drawn: Samples, sample: Int) {
   require has_targets(drawn.links_into), 0 <= sample < min(drawn.count, max_samples)
   require found == nodes_in(drawn.links_into, drawn.seed, drawn.purpose, u32(sample))
 
   claim every node in 0..drawn.links_into.size {
     drawn.holds(sample, node) == any other in found { other == node }
-  } by {
-    unfold drawn.holds(sample, node)
   }
 }
 
@@ -56,20 +51,6 @@ proof fn one_more_block(
 
   spec added = marks.seen.map(node => (node, Block { number, bits: marks.bits[node] }))
   claim are_blocks_of(blocks + added, drawn, start, number + 1)
-
-  prove is_in_order(blocks + added)
-  prove every node in 0..marks.bits.size {
-    every sample: Int {
-      lists(added, node, sample) == Block { number, bits: marks.bits[node] }.has(sample)
-    }
-  }
-
-  prove every node in 0..marks.bits.size {
-    every sample: Int {
-      lists(blocks + added, node, sample)
-        == (lists(blocks, node, sample) or lists(added, node, sample))
-    }
-  }
 }
 
 // Whether each node has its first place among the starters, or else the place after them all.
@@ -113,9 +94,5 @@ proof fn counts_add_up(counts: [Int], drawn: Samples, starters: [Int], end: Int)
         == Int(drawn.is_covered(sample, starters[..end - 1]))
           + Int(is_first(drawn, starters, end - 1, sample))
     }
-
-    prove drawn.covered(starters[..end])
-      == drawn.covered(starters[..end - 1])
-        + first_between(drawn, starters, end - 1, 0, drawn.count)
   }
 }
