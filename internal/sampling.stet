@@ -66,8 +66,8 @@ fn draw(edit walker: Walker, links_into: [List<Link>], seed: Int, purpose: Purpo
 
   claim random.stream.calls.size == 1
   claim before random.Rng.below(_, choices) { choices == links_into.size }
-  claim before Walker.walk_back(_, _, target, _) {
-    last random.Rng.below returned drawn and drawn == target
+  claim before Walker.walk_back(_, links, target, _) {
+    identical(links, links_into) and last random.Rng.below returned drawn and drawn == target
   }
 
   var rng = random.stream(seed, stream_index(purpose, sample))
