@@ -12,6 +12,8 @@
 5. The reach that I'm told comes from samples that played no part in choosing the starters.
 6. The error range holds the true reach at least as often as its confidence says.
 7. The same network, options and seed give me the same answer, on any number of cores.
+8. A request that can be met is never refused, and a refusal names something that really is wrong.
+9. No input crashes or hangs my program, as long as there's enough memory.
 
 ## Other rules
 - Names are compared exactly, so "Choir" and "choir" are two nodes.
@@ -22,4 +24,4 @@
 - Once every sample is covered, the remaining starters are the earliest eligible nodes that are left.
 - No starters reach exactly 0, even in an empty network.
 - The estimate isn't adjusted. With few samples in a large network, it can come out below the number of starters, and the range is then wide.
-- Each sample count is from 1 to 2^32.
+- Each sample count is from 1 to 2^32. `estimate_reach` refuses a bad `choosing_samples` too, though it draws none.
