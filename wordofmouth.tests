@@ -1,4 +1,5 @@
 import random
+import tasks
 
 test "each node is added once, in the order that it's first named" {
   var network = Network.new()
@@ -164,6 +165,20 @@ test "a node that isn't eligible is never chosen, but still passes the news on" 
   network = sure_network([("mayor", "clerk"), ("clerk", "radio"), ("radio", "1 2"), ("shop", "3")])
   plan = network.choose_starters(1, eligible: ["shop", "clerk"], options: quick)
   expect names_in(plan) == ["clerk"] and plan.reach.low <= 4.0 <= plan.reach.high
+}
+
+test "choosing among a few groups needs little memory, however many people hear the news" {
+  // The residents pass the news around a ring, so every sample holds them all. Keeping each one's
+  // samples would take over 10 MB.
+  var network = sure_network([("choir", "0"), ("scouts", "1 cub")])
+  for n in 0..1000 { network.add_link("{n}", "{(n + 1) % 1000}", 1.0) }
+  options = Options { choosing_samples: 30_000, measuring_samples: 100 }
+  plan = tasks.isolated(
+    limits: tasks.Limits { memory: 2 << 20 },
+    () => network.choose_starters(2, ["choir", "scouts"], options),
+  )
+
+  expect names_in(plan) == ["scouts", "choir"]
 }
 
 test "a starter's luck in the choosing samples doesn't flatter its reach" {
