@@ -233,7 +233,7 @@ fn Network.pick(
 
   // An empty network would have no targets to sample.
   if count == 0 { return [] }
-  samples_of = sampling.gather(@links_into, samples, seed)
+  samples_of = sampling.gather(@links_into, is_eligible, samples, seed)
   picks = greedy.choose(samples_of, samples, is_eligible, count)
   proof picks_are_best(picks, samples_of, is_eligible, drawn)
   picks

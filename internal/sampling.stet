@@ -82,14 +82,21 @@ fn batch_start(batch: Size, item_count: SampleCount) -> Size {
   item_count * batch / batch_count
 }
 
-// Draws the choosing samples, and returns those that hold each node.
-pub fn gather(links_into: [List<Link>], sample_count: SampleCount, seed: Int) -> List<SampleSet> {
-  proved require has_targets(links_into)
+// Draws the choosing samples, and returns those that hold each eligible node.
+pub fn gather(
+  links_into: [List<Link>],
+  is_eligible: [Bool],
+  sample_count: SampleCount,
+  seed: Int,
+) -> List<SampleSet> {
+  proved require has_targets(links_into), is_eligible.size == links_into.size
 
   spec drawn = Samples { links_into, seed, purpose: :choosing, count: sample_count }
   claim result.size == links_into.size
   claim every node, samples in result {
-    every sample: Int { samples.has(sample) == drawn.holds(sample, node) }
+    every sample: Int {
+      samples.has(sample) == (is_eligible[node] and drawn.holds(sample, node))
+    }
   }
 
   claim every samples in result { samples.ends_by(sample_count.ceil_div(block_size)) }
@@ -97,12 +104,12 @@ pub fn gather(links_into: [List<Link>], sample_count: SampleCount, seed: Int) ->
   block_count = sample_count.ceil_div(block_size)
   batches = parallel.filled_by(batch_count, batch => {
     (start, end) = (batch_start(batch, block_count), batch_start(batch + 1, block_count))
-    gather_batch(links_into, sample_count, start, end, seed)
+    gather_batch(links_into, is_eligible, sample_count, start, end, seed)
   })
 
   var samples_of = List.filled(links_into.size, SampleSet.new())
   for batch, blocks in take batches {
-    invariant is_filed(samples_of, drawn, batch_start(batch, block_count))
+    invariant is_filed(samples_of, drawn, is_eligible, batch_start(batch, block_count))
 
     file(edit samples_of, blocks)
   }
@@ -113,15 +120,20 @@ pub fn gather(links_into: [List<Link>], sample_count: SampleCount, seed: Int) ->
 // Returns the blocks from `start` up to `end` in order, each with the node that it belongs to.
 fn gather_batch(
   links_into: [List<Link>],
+  is_eligible: [Bool],
   sample_count: SampleCount,
   start: Size,
   end: Size,
   seed: Int,
 ) -> List<(Node, Block)> {
   proved require has_targets(links_into), start <= end <= sample_count.ceil_div(block_size)
+  proved require is_eligible.size == links_into.size
 
   spec drawn = Samples { links_into, seed, purpose: :choosing, count: sample_count }
-  claim are_blocks_of(result, drawn, start, end)
+  claim are_blocks_of(result, drawn, is_eligible, start, end)
+
+  // These blocks are most of a plan's memory, so none is kept for a node that can't be chosen.
+  claim every (node, _) in result { node < is_eligible.size and is_eligible[node] }
 
   // Choosing only uses the even streams, and measuring only the odd ones.
   claim before random.stream(_, index) { index % 2 == 0 }
@@ -132,13 +144,14 @@ fn gather_batch(
     invariant marks.bits.size == links_into.size and marks.seen.is_empty()
 
     // The blocks so far are right, and the marks only ever hold the current one.
-    invariant are_blocks_of(blocks, drawn, start, number)
+    invariant are_blocks_of(blocks, drawn, is_eligible, start, number)
 
     first = number * block_size
     for bit in 0..min(block_size, sample_count - first) {
       invariant every node, bits in marks.bits {
         every other in 0..block_size {
-          has_bit(bits, other) == (other < bit and drawn.holds(first + other, node))
+          has_bit(bits, other)
+            == (other < bit and is_eligible[node] and drawn.holds(first + other, node))
         }
       }
 
@@ -146,7 +159,7 @@ fn gather_batch(
       marks.add(walker.found, bit)
     }
 
-    proof one_more_block(blocks, marks, drawn, start, u32(number))
+    proof one_more_block(blocks, marks, drawn, is_eligible, start, u32(number))
     marks.move_to(edit blocks, u32(number))
   }
 

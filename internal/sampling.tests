@@ -21,24 +21,27 @@ fn plain_samples(
   List.filled_by(count, sample => nodes_in(links_into, seed, purpose, u32(sample)))
 }
 
-test "each node gets just the choosing samples that hold it" (
+test "each eligible node gets just the choosing samples that hold it, and the others get none" (
   pairs: List<(Few, Few)>,
+  is_eligible: [Bool; 5],
   count: FewSamples,
   seed: Int,
 ) {
   links_into = links_of(pairs)
   var expected = List.filled(5, List<u8>())
   for number, sample in plain_samples(links_into, seed, :choosing, count) {
-    for node in sample { expected[node].push(u8(number)) }
+    for node in sample {
+      if is_eligible[node] { expected[node].push(u8(number)) }
+    }
   }
 
-  expect gather(links_into, count, seed) == expected.map(samples => set_of(samples))
+  expect gather(links_into, is_eligible, count, seed) == expected.map(samples => set_of(samples))
 }
 
 test "batches of several blocks lose no samples" {
   // With no links, each sample holds one node.
   count = each(2047, 2048, 2049, 10_001)
-  sets = gather(links_of([]), count, 0)
+  sets = gather(links_of([]), [true; 5], count, 0)
   expect sets.sum(samples => Covered.new(count).count_new(samples)) == count
   expect measure(links_of([]), [0, 1, 2, 3, 4], count, 0).sum() == count
 }

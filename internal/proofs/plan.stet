@@ -19,15 +19,14 @@ spec fn is_best_pick(
     }
 }
 
-spec fn are_sets_of(samples_of: [SampleSet], drawn: Samples) -> Bool {
-  every node, samples in samples_of {
-    every sample: Int { samples.has(sample) == drawn.holds(sample, node) }
-  }
+spec fn is_set_of(node: Int, samples_of: [SampleSet], drawn: Samples) -> Bool {
+  0 <= node < samples_of.size
+    and every sample: Int { samples_of[node].has(sample) == drawn.holds(sample, node) }
 }
 
 proof fn gains_agree(node: Int, picks: [greedy.Pick], samples_of: [SampleSet], drawn: Samples) {
-  require are_sets_of(samples_of, drawn), 0 <= drawn.count <= sampling.max_samples
-  require 0 <= node < samples_of.size, every pick in picks { pick.node < samples_of.size }
+  require is_set_of(node, samples_of, drawn), 0 <= drawn.count <= sampling.max_samples
+  require every pick in picks { is_set_of(pick.node, samples_of, drawn) }
 
   spec end = drawn.count.round_up(block_size)
   spec earlier = picks.map(pick => Int(pick.node))
@@ -53,8 +52,11 @@ proof fn picks_are_best(
   is_eligible: [Bool],
   drawn: Samples,
 ) {
-  require are_sets_of(samples_of, drawn), 0 <= drawn.count <= sampling.max_samples
-  require is_eligible.size == samples_of.size
+  require is_eligible.size == samples_of.size, 0 <= drawn.count <= sampling.max_samples
+  require every node, is_set in is_eligible {
+    if is_set { is_set_of(node, samples_of, drawn) }
+  }
+
   require every at, pick in picks {
     greedy.is_best(pick, samples_of, drawn.count.round_up(block_size), is_eligible, picks[..at])
   }
@@ -64,10 +66,12 @@ proof fn picks_are_best(
   } by {
     prove picks.map(each => Int(each.node))[..at] == picks[..at].map(each => Int(each.node))
     prove every node in 0..samples_of.size {
-      greedy.gain(node, samples_of, drawn.count.round_up(block_size), picks[..at])
-        == drawn.newly_covered(node, picks[..at].map(each => Int(each.node)))
+      if is_eligible[node] {
+        greedy.gain(node, samples_of, drawn.count.round_up(block_size), picks[..at])
+          == drawn.newly_covered(node, picks[..at].map(each => Int(each.node)))
+      }
     } by {
-      gains_agree(node, picks[..at], samples_of, drawn)
+      if is_eligible[node] { gains_agree(node, picks[..at], samples_of, drawn) }
     }
   }
 }

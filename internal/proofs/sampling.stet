@@ -2,25 +2,35 @@
 
 part of sampling
 
-// Whether each node has just its samples from the blocks before `end`.
-spec fn is_filed(samples_of: [SampleSet], drawn: Samples, end: Int) -> Bool {
-  every node, samples in samples_of {
+// Whether each eligible node has just its samples from the blocks before `end`, and no other has
+// any.
+spec fn is_filed(samples_of: [SampleSet], drawn: Samples, is_eligible: [Bool], end: Int) -> Bool {
+  samples_of.size == is_eligible.size and every node, samples in samples_of {
     samples.ends_by(end) and every sample: Int {
-      samples.has(sample) == (sample < block_size * end and drawn.holds(sample, node))
+      samples.has(sample)
+        == (sample < block_size * end and is_eligible[node] and drawn.holds(sample, node))
     }
   }
 }
 
-// Whether these are just the drawn samples' blocks from `start` up to `end`.
-spec fn are_blocks_of(blocks: [(Node, Block)], drawn: Samples, start: Int, end: Int) -> Bool {
+// Whether these are just the eligible nodes' blocks from `start` up to `end`.
+spec fn are_blocks_of(
+  blocks: [(Node, Block)],
+  drawn: Samples,
+  is_eligible: [Bool],
+  start: Int,
+  end: Int,
+) -> Bool {
   is_in_order(blocks)
     and (every (node, block) in blocks {
-      node < drawn.links_into.size and start <= block.number < end
+      node < is_eligible.size and is_eligible[node] and start <= block.number < end
     })
-    and every node in 0..drawn.links_into.size {
+    and every node in 0..is_eligible.size {
       every sample: Int {
         lists(blocks, node, sample)
-          == (block_size * start <= sample < block_size * end and drawn.holds(sample, node))
+          == (block_size * start <= sample < block_size * end
+            and is_eligible[node]
+            and drawn.holds(sample, node))
       }
     }
 }
@@ -38,19 +48,20 @@ proof fn one_more_block(
   blocks: [(Node, Block)],
   marks: Marks,
   drawn: Samples,
+  is_eligible: [Bool],
   start: Int,
   number: u32,
 ) {
-  require 0 <= start <= number, are_blocks_of(blocks, drawn, start, number)
-  require marks.bits.size == drawn.links_into.size
+  require 0 <= start <= number, are_blocks_of(blocks, drawn, is_eligible, start, number)
+  require marks.bits.size == is_eligible.size
   require every node, bits in marks.bits {
     every bit in 0..block_size {
-      has_bit(bits, bit) == drawn.holds(block_size * number + bit, node)
+      has_bit(bits, bit) == (is_eligible[node] and drawn.holds(block_size * number + bit, node))
     }
   }
 
   spec added = marks.seen.map(node => (node, Block { number, bits: marks.bits[node] }))
-  claim are_blocks_of(blocks + added, drawn, start, number + 1)
+  claim are_blocks_of(blocks + added, drawn, is_eligible, start, number + 1)
 }
 
 // Whether each node has its first place among the starters, or else the place after them all.
