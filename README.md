@@ -48,9 +48,9 @@ A *sample* is a random target, and everyone whose news would have reached it. It
 Those samples flatter the starters that they chose, so the gains and the reach are measured on fresh ones. The reach is the number of nodes that hear the news *on average*, including the starters. Its range is a Clopper-Pearson interval, and only allows for the luck of sampling. It doesn't allow for wrong chances, or say how much one telling differs from the next.
 
 ## Large networks
-Sampling uses all cores. If a starter's `newly_covered` is only a few dozen, luck had a large part in choosing it, so raise `choosing_samples`. Time and memory grow with the number of samples and their size, so where news reaches much of a large network, lower both sample counts. Nothing limits the memory that's used.
+Sampling uses all cores. If a starter's `newly_covered` is only a few dozen, luck had a large part in choosing it, so raise `choosing_samples`. Time and memory grow with the number of samples and their size, so where news reaches much of a large network, lower both sample counts. Samples are only kept for eligible nodes, so a short `eligible` list saves most of the memory, though not the time. Nothing limits the memory that's used, unless you make the call inside `tasks.isolated` with `limits`.
 
-These random networks have ten links for each node, like those in bench/main.stet. The times are for choosing and measuring on four cores.
+These random networks have ten links for each node, like those in bench/main.stet. The times are for choosing and measuring on four cores, with every node eligible. With 20 eligible nodes, the last takes 0.05 GB.
 
 | Nodes | Reach | Starters | Samples of each kind | Time | Peak memory |
 |-:|-:|-:|-:|-:|-:|

@@ -156,7 +156,7 @@ fn gather_batch(
       }
 
       redraw(edit walker, links_into, seed, :choosing, u32(first + bit))
-      marks.add(walker.found, bit)
+      marks.add(walker.found.filter(node => is_eligible[node]), bit)
     }
 
     proof one_more_block(blocks, marks, drawn, is_eligible, start, u32(number))
