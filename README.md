@@ -65,7 +65,7 @@ These random networks have ten links for each node, like those in bench/main.ste
 - **The figures.** A starter's gain is the share of the measuring samples that hold it and no earlier starter, times the number of nodes. The estimate, from a plan or from `estimate_reach`, is the same for the samples that hold any starter. The range is worked out from that count and your confidence, by a formula that's only tested.
 - **Fresh samples.** Each sample is drawn from a random stream of its own, so no measuring sample shares one with a choosing sample.
 - **One sample.** It tries no link twice. Given how those tries came out, it holds just the nodes that would have reached its target.
-- **Refusals.** A call is refused exactly when a chance, an option or a count is out of range, a name is unknown, or too few nodes are eligible. For `choose_starters` and `estimate_reach`, the `Problem` names something that really is wrong.
+- **Refusals.** A call is refused exactly when a chance, an option or a count is out of range, a name is unknown, or too few nodes are eligible. The `Problem` names something that really is wrong.
 - **No crashes.** No input makes a call panic or run forever. That assumes that memory doesn't run out, and says nothing about how long a call takes. About 30 checks of indexes and ranges are still compiled in, but are proved never to fail.
 
 The proofs take Stet's own libraries as given, including that a parallel loop gives a plain loop's result. `stet add` proves the claims again, which takes about 15 seconds the first time.

@@ -91,7 +91,8 @@ pub fn Network.add_node(edit self, name: Str) {
 // Adds a one-way link: once `from` has the news, it passes it to `to` with this chance. Either node
 // is added if it's new. A second link between the same nodes is a second, independent chance.
 pub fn Network.add_link(edit self, from: Str, to: Str, chance: F64) fails Problem {
-  claim if 0.0 <= chance <= 1.0 { succeeds } else { fails :bad_chance(_) }
+  claim succeeds == (0.0 <= chance <= 1.0)
+  claim if fails problem { identical(problem, Problem.bad_chance(chance)) }
   claim if fails { identical(self, old self) }
   claim if succeeds {
     @names() == with_name(with_name((old self).names(), from), to)
