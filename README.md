@@ -63,15 +63,15 @@ These random networks have ten links for each node, like those in bench/main.ste
 - **The network.** `add_link` adds just the link that you gave, in that direction and with that chance, and keeps all the others. A new name goes at the end of `names()`. A link that's refused changes nothing.
 - **The starters.** A plan has just as many as you asked for, all different, and all from your `eligible` list. In the plan's order, each covers the most still-uncovered choosing samples of any eligible node that's left, and `newly_covered` is that number. A tie goes to the node that was added first.
 - **The figures.** A starter's gain is the share of the measuring samples that hold it and no earlier starter, times the number of nodes. The estimate, from a plan or from `estimate_reach`, is the same for the samples that hold any starter. The range is worked out from that count and your confidence, by a formula that's only tested.
-- **Fresh samples.** Each sample is drawn from a random stream of its own, so no measuring sample shares one with a choosing sample.
-- **One sample.** It tries no link twice. Given how those tries came out, it holds just the nodes that would have reached its target.
+- **Fresh samples.** Each sample has a random stream of its own, and draws its target from it. So no measuring sample shares a stream with a choosing sample.
+- **One sample.** It tries no link twice. Given how those tries came out, it holds just the nodes that would have reached its target. How a try is decided is only tested.
 - **Refusals.** A call is refused exactly when a chance, an option or a count is out of range, a name is unknown, or too few nodes are eligible. The `Problem` names something that really is wrong.
 - **No crashes.** No input makes a call panic or run forever. That assumes that memory doesn't run out, and says nothing about how long a call takes. About 30 checks of indexes and ranges are still compiled in, but are proved never to fail.
 
 The proofs take Stet's own libraries as given, including that a parallel loop gives a plain loop's result. `stet add` proves the claims again, which takes about 15 seconds the first time.
 
 ## What's only tested
-- That targets and tries have the right odds, and that different streams behave independently. Gains and reach are compared with exact answers for small networks, and whole plans with a plain version that draws its own samples.
+- That a try is a single draw from its sample's stream, that targets and tries have the right odds, and that different streams behave independently. Gains and reach are compared with exact answers for small networks, and whole plans with a plain version that draws its own samples.
 - That the range holds the truth as often as it says, and lies around the estimate.
 - That the gains add up to the estimate, apart from rounding. The counts behind them are proved to.
 - That the number of cores doesn't change the answer.

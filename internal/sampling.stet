@@ -65,7 +65,10 @@ fn draw(edit walker: Walker, links_into: [List<Link>], seed: Int, purpose: Purpo
   }
 
   claim random.stream.calls.size == 1
-  claim before random.Rng.below(_, choices) { choices == links_into.size }
+  claim before random.Rng.below(source, choices) {
+    choices == links_into.size and last random.stream returned own and identical(source, own)
+  }
+
   claim before Walker.walk_back(_, links, target, _) {
     identical(links, links_into) and last random.Rng.below returned drawn and drawn == target
   }
