@@ -108,6 +108,8 @@ pub fn Walker.walk_back(
     to = @found[next]
     for at, link in links_into[to] {
       invariant @found.size + @is_found.count(is_found => not is_found) == links_into.size
+
+      // The earlier nodes have had all their links tried, and this one has had those before `at`.
       invariant every t in @found[..next] {
         t < links_into.size and every a in 0..links_into[t].size {
           any try_link(t2, a2, _, _) returned _ { t2 == t and a2 == a }

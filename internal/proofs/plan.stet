@@ -64,7 +64,6 @@ proof fn picks_are_best(
   claim every at, pick in picks {
     is_best_pick(pick, picks.map(each => Int(each.node))[..at], is_eligible, drawn)
   } by {
-    prove picks.map(each => Int(each.node))[..at] == picks[..at].map(each => Int(each.node))
     prove every node in 0..samples_of.size {
       if is_eligible[node] {
         greedy.gain(node, samples_of, drawn.count.round_up(block_size), picks[..at])
