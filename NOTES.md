@@ -5,7 +5,7 @@
 - **Is a link that's added twice one link or two?** Here it's two, each with its own try, as for two groups that share both a newsletter and a meeting. So a row that's repeated by mistake turns a chance of 0.5 into 0.75, with no warning. It could be refused instead.
 - **May the reach come out below the number of starters?** Here it may, since the estimate isn't adjusted. With the default options, three starters among 300,000 unlinked nodes can get "0, from 0 to 11", though they surely reach 3. Raising the figures to the number of starters would look right, but would overstate the reach on average.
 - **Should too few choosing samples be refused, or made up for?** Here the count is fixed, and a small `newly_covered` is the only sign. With the default options, in a million nodes where news soon dies out, each starter wins on fewer than ten samples, so luck largely chooses them. Drawing more as needed would make the time harder to predict.
-- **Should a call have a memory limit?** Here it has none. With the default options and everyone eligible, a call takes about 60 KB for each node that the news reaches when it catches on, so a large network can use up a machine's memory. A limit in `Options` could refuse the call instead.
+- **Should a call have a memory limit?** Here it has none. With the default options and everyone eligible, a call takes about 60 KB for each node whose news catches on, so a large network can use up a machine's memory. A limit in `Options` could refuse the call instead.
 
 ## Rules that must always hold
 1. Each starter covers the most still-uncovered samples of any eligible node that's left. A tie goes to the node that was added first.
