@@ -8,6 +8,7 @@ must terminate
 
 part internal/proofs/plan
 
+import ./internal/audience { NodeSize }
 import ./internal/cascade { Link, Node, is_network }
 import ./internal/greedy
 import ./internal/interval
@@ -61,13 +62,24 @@ Problem is Shown {
   }
 }
 
-// Named nodes, and the one-way links between them.
+// This isn't a case of Problem, since a new case would break each program that matches them all.
+pub data BadSize { size: Int }
+
+BadSize is Shown {
+  fn text(self) -> Text {
+    "a node's size has to be from 0 to 1,000,000,000, and {@size} isn't"
+  }
+}
+
+// Named nodes, their sizes, and the one-way links between them.
 pub type Network {
   // Nodes are numbered from 0, in the order that they were added.
   numbers: Map<Text, Node> = Map(),
+  sizes: List<NodeSize> = [],
   links_into: List<List<Link>> = [],
 }
   claim @numbers.size == @links_into.size
+  claim @numbers.size == @sizes.size
   claim every node in 0..@numbers.size { @numbers.value_at(node) == node }
   claim is_network(@links_into)
 
@@ -84,8 +96,42 @@ pub fn Network.names(self) -> List<Text> { @numbers.keys() }
 pub fn Network.add_node(edit self, name: Str) {
   claim @names() == with_name((old self).names(), name)
   claim every node, links in @links_into { identical(links, (old self).links_to(node)) }
+  claim @keeps_sizes(old self)
 
   _ = @find_or_add(name)
+}
+
+// Sets the number of people who hear when this node does, from 0 to 1,000,000,000. It's 1 until
+// set.
+pub fn Network.set_size(edit self, name: Str, size: Int) fails Problem | BadSize {
+  claim succeeds == ((old self).names().has(name) and 0 <= size <= 1_000_000_000)
+  claim if fails problem {
+    match problem {
+      Problem(unknown) => @lacks_name(unknown, [name])
+      BadSize(bad) => bad.size == size and not 0 <= size <= 1_000_000_000
+    }
+  }
+
+  // Nothing changes but this node's size.
+  claim if fails { identical(self, old self) }
+  claim identical(self, Network { ..old self, sizes: @sizes })
+  claim if succeeds {
+    every node, found in @sizes {
+      found == if @names()[node] == name { size } else { Int((old @sizes)[node]) }
+    }
+  }
+
+  node = @find(name)
+  @sizes[node] = NodeSize.of(size) else fail BadSize { size }
+}
+
+// Returns the number of people who hear when this node does.
+pub fn Network.size_of(self, name: Str) -> Int fails Problem {
+  claim succeeds == @names().has(name)
+  claim if fails problem { @lacks_name(problem, [name]) }
+  claim if succeeds { result == @sizes[@node_of(name)] }
+
+  @sizes[@find(name)]
 }
 
 // Adds a one-way link: once `from` has the news, it passes it to `to` with this chance. Either node
@@ -94,6 +140,7 @@ pub fn Network.add_link(edit self, from: Str, to: Str, chance: F64) fails Proble
   claim succeeds == (0.0 <= chance <= 1.0)
   claim if fails problem { identical(problem, Problem.bad_chance(chance)) }
   claim if fails { identical(self, old self) }
+  claim @keeps_sizes(old self)
   claim if succeeds {
     @names() == with_name(with_name((old self).names(), from), to)
   }
@@ -284,17 +331,21 @@ fn Network.find_all(self, names: [Text]) -> List<Node> {
     every at, node in result { node < @numbers.size and @numbers.key_at(node) == names[at] }
   }
 
-  names.map(name => @numbers.get(name) else fail Problem.unknown_node(name))
+  names.map(name => @find(name))
 }
+
+fn Network.find(self, name: Str) -> Node { @numbers.get(name) else fail Problem.unknown_node(name) }
 
 fn Network.find_or_add(edit self, name: Str) -> Node {
   claim @names() == with_name((old self).names(), name)
   claim result < @numbers.size and @numbers.key_at(result) == name
   claim every node, links in @links_into { identical(links, (old self).links_to(node)) }
+  claim @keeps_sizes(old self)
 
   if @numbers.get(name) is some(node) { return node }
   node = Node(@links_into.size)
   @numbers[name] = node
+  @sizes.push(1)
   @links_into.push([])
   node
 }
@@ -308,6 +359,13 @@ spec fn with_name(names: [Text], name: Str) -> [Text] {
 // A node that hasn't been added has no links.
 spec fn Network.links_to(self, node: Int) -> [Link] {
   if 0 <= node < @links_into.size { @links_into[node] } else { [] }
+}
+
+// Whether the earlier nodes have the sizes that they had, and any new ones have size 1.
+spec fn Network.keeps_sizes(self, earlier: Network) -> Bool {
+  every node, size in @sizes {
+    size == if node < earlier.sizes.size { earlier.sizes[node] } else { 1 }
+  }
 }
 
 spec fn Network.choosing_samples(self, options: Options) -> Samples {

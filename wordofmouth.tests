@@ -23,6 +23,38 @@ test "a link with a bad chance is refused, and adds no nodes" {
   expect network.names().is_empty()
 }
 
+test "a size is 1 until it's set, and only setting it again changes it" {
+  var network = Network.new()
+  network.add_node("choir")
+  expect network.size_of("choir") == 1
+  network.set_size("choir", 5)
+  network.set_size("choir", 7)
+  network.add_node("choir")
+  network.add_link("choir", "scouts", 0.5)
+  network.add_link("bakers", "choir", 0.5)
+  expect network.names().map(name => network.size_of(name)) == [7, 1, 1]
+
+  bad = each(-1, 1_000_000_001, (1 << 32) + 5, Int.min_value())
+  expect network.set_size("choir", bad) fails BadSize { size: bad }
+  expect network.size_of("choir") == 7
+}
+
+test "a size may be 0 or a billion" {
+  var network = Network.new()
+  network.add_node("choir")
+  size = each(0, 1_000_000_000)
+  network.set_size("choir", size)
+  expect network.size_of("choir") == size
+}
+
+test "an unknown name's size can't be set or read, and no node is added" {
+  var network = Network.new()
+  network.add_node("choir")
+  expect network.set_size("Choir", each(5, -1)) fails :unknown_node("Choir")
+  expect network.size_of("Choir") fails :unknown_node("Choir")
+  expect network.names() == ["choir"] and network.size_of("choir") == 1
+}
+
 data Arrow { from: Text, to: Text, chance: F64 }
 
 fn network_of(arrows: [Arrow]) -> Network {
@@ -362,3 +394,5 @@ test message {
   :too_few_eligible(2)   => "there are more starters to choose than eligible nodes (2)"
   :unknown_node("x")     => `the network has no node named "x"`
 }
+
+expect "{BadSize { size: -1 }}" == "a node's size has to be from 0 to 1,000,000,000, and -1 isn't"
