@@ -8,7 +8,7 @@ must terminate
 
 part internal/proofs/plan
 
-import ./internal/audience { NodeSize }
+import ./internal/audience { Audience, NodeSize }
 import ./internal/cascade { Link, Node, is_network }
 import ./internal/greedy
 import ./internal/interval
@@ -25,13 +25,15 @@ pub data Options {
   seed: Int = 0,
 }
 
-// The number of nodes that hear the news on average, including the starters. The range is about
+// The number of people who hear the news on average, counting the starters' own. The range is about
 // that average. Any one telling may spread much more, or much less.
 pub data Reach { estimate: F64, low: F64, high: F64 }
 
+const nobody = Reach { estimate: 0.0, low: 0.0, high: 0.0 }
+
 pub data Starter {
   name: Text,
-  // How many more nodes hear the news than with only the earlier starters. It's measured on the
+  // How many more people hear the news than with only the earlier starters. It's measured on the
   // fresh samples, so a starter's gain can come out a little above an earlier one's.
   gain: F64,
   // Why it was chosen: the choosing samples that hold it and no earlier starter.
@@ -101,8 +103,7 @@ pub fn Network.add_node(edit self, name: Str) {
   _ = @find_or_add(name)
 }
 
-// Sets the number of people who hear when this node does, from 0 to 1,000,000,000. It's 1 until
-// set.
+// Sets the number of people who hear when this node does, from 0 to a billion. It's 1 until set.
 pub fn Network.set_size(edit self, name: Str, size: Int) fails Problem | BadSize {
   claim succeeds == ((old self).names().has(name) and 0 <= size <= 1_000_000_000)
   claim if fails problem {
@@ -214,7 +215,7 @@ pub fn Network.choose_starters(
   options.check()
   is_eligible = @mark_eligible(eligible)
   prove is_eligible == @names().map(name => is_allowed(name, eligible))
-  picks = @pick(count, is_eligible, options.choosing_samples, options.seed)
+  picks = @pick(count, is_eligible, options)
   (gains, reach) = @measure(picks.map(pick => pick.node), options)
   starters = List.filled_by(picks.size, at => Starter {
     name: @numbers.key_at(picks[at].node),
@@ -259,16 +260,10 @@ fn Network.mark_eligible(self, eligible: [Text]?) -> List<Bool> {
   is_eligible
 }
 
-fn Network.pick(
-  self,
-  count: Int,
-  is_eligible: [Bool],
-  samples: SampleCount,
-  seed: Int,
-) -> List<greedy.Pick> {
-  proved require is_eligible.size == @numbers.size
+fn Network.pick(self, count: Int, is_eligible: [Bool], options: Options) -> List<greedy.Pick> {
+  proved require is_eligible.size == @numbers.size and options.are_valid()
 
-  spec drawn = Samples { links_into: @links_into, seed, purpose: :choosing, count: samples }
+  spec drawn = @choosing_samples(options)
   claim if succeeds {
     every at, pick in result {
       is_best_pick(pick, result.map(each => Int(each.node))[..at], is_eligible, drawn)
@@ -279,9 +274,9 @@ fn Network.pick(
   if count < 0 { fail Problem.bad_starter_count(count) }
   if count > eligible_count { fail Problem.too_few_eligible(eligible_count) }
 
-  // An empty network would have no targets to sample.
   if count == 0 { return [] }
-  samples_of = sampling.gather(@links_into, is_eligible, samples, seed)
+  samples = options.choosing_samples
+  samples_of = sampling.gather(@links_into, Audience.of(@sizes), is_eligible, samples, options.seed)
   picks = greedy.choose(samples_of, samples, is_eligible, count)
   proof picks_are_best(picks, samples_of, is_eligible, drawn)
   picks
@@ -295,21 +290,23 @@ fn Network.measure(self, starters: [Node], options: Options) -> (List<F64>, Reac
   claim every at, gain in result.0 { @is_gain(gain, starters[at], starters[..at], options) }
   claim @is_reach(result.1, starters, options)
 
-  // This answer is exact, and an empty network would have no targets to sample.
-  if starters.is_empty() { return ([], Reach { estimate: 0.0, low: 0.0, high: 0.0 }) }
+  // These answers are exact, and with no people there would be no targets to sample.
+  if starters.is_empty() { return ([], nobody) }
+  audience = Audience.of(@sizes)
+  if audience.people == 0 { return (List.filled(starters.size, 0.0), nobody) }
 
-  // The chance of reaching a random target is the share of the network that's reached.
-  nodes = F64(@links_into.size)
+  // The chance of reaching a random person is the share of the audience that's reached.
+  people = F64(audience.people)
   samples = options.measuring_samples
-  counts = sampling.measure(@links_into, starters, samples, options.seed)
-  gains = counts.map(count => nodes * (F64(count) / F64(samples)))
+  counts = sampling.measure(@links_into, audience, starters, samples, options.seed)
+  gains = counts.map(count => people * (F64(count) / F64(samples)))
   prove every count in counts { count >= 0 }
   prove counts.sum() <= samples
   prove every end in 0..=counts.size { 0 <= counts[..end].sum() <= counts.sum() }
   hits = counts.sum()
   (low, high) = interval.for_chance(hits, samples, options.confidence)
-  estimate = nodes * (F64(hits) / F64(samples))
-  (gains, Reach { estimate, low: nodes * low, high: nodes * high })
+  estimate = people * (F64(hits) / F64(samples))
+  (gains, Reach { estimate, low: people * low, high: people * high })
 }
 
 fn Options.check(self) {
@@ -371,6 +368,7 @@ spec fn Network.keeps_sizes(self, earlier: Network) -> Bool {
 spec fn Network.choosing_samples(self, options: Options) -> Samples {
   Samples {
     links_into: @links_into,
+    audience: Audience.of(@sizes),
     seed: options.seed,
     purpose: :choosing,
     count: options.choosing_samples,
@@ -435,15 +433,17 @@ spec fn Network.lacks_name(self, problem: Problem, names: [Text]) -> Bool {
 spec fn Network.measuring_samples(self, options: Options) -> Samples {
   Samples {
     links_into: @links_into,
+    audience: Audience.of(@sizes),
     seed: options.seed,
     purpose: :measuring,
     count: options.measuring_samples,
   }
 }
 
-// The same share of the nodes as these hits are of the measuring samples.
+// The same share of the people as these hits are of the measuring samples.
 spec fn Network.scale_up(self, hits: Int, options: Options) -> F64 {
-  F64(@numbers.size) * (F64(hits) / F64(options.measuring_samples))
+  if @sizes.sum() == 0 { return 0.0 }
+  F64(@sizes.sum()) * (F64(hits) / F64(options.measuring_samples))
 }
 
 spec fn Network.is_gain(self, gain: F64, node: Int, earlier: [Int], options: Options) -> Bool {
@@ -453,13 +453,13 @@ spec fn Network.is_gain(self, gain: F64, node: Int, earlier: [Int], options: Opt
 
 spec fn Network.is_reach(self, reach: Reach, starters: [Int], options: Options) -> Bool {
   if not options.are_valid() { return false }
-  if starters.is_empty() {
+  if starters.is_empty() or @sizes.sum() == 0 {
     return identical(reach, Reach { estimate: 0.0, low: 0.0, high: 0.0 })
   }
 
   hits = @measuring_samples(options).covered(starters)
   (low, high) = interval.for_chance(hits, options.measuring_samples, options.confidence)
   identical(reach.estimate, @scale_up(hits, options))
-    and identical(reach.low, F64(@numbers.size) * low)
-    and identical(reach.high, F64(@numbers.size) * high)
+    and identical(reach.low, F64(@sizes.sum()) * low)
+    and identical(reach.high, F64(@sizes.sum()) * high)
 }

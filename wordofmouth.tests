@@ -57,15 +57,21 @@ test "an unknown name's size can't be set or read, and no node is added" {
 
 data Arrow { from: Text, to: Text, chance: F64 }
 
-fn network_of(arrows: [Arrow]) -> Network {
+// The nodes that have sizes come first, in their order.
+fn network_of(arrows: [Arrow], sizes: Map<Text, Int> = Map()) -> Network {
   var network = Network.new()
+  for name, size in sizes {
+    network.add_node(name)
+    network.set_size(name, size)
+  }
+
   for arrow in arrows { network.add_link(arrow.from, arrow.to, arrow.chance) }
   network
 }
 
 // The plain version goes through every way that the links could turn out, and spreads the news
-// forward.
-fn true_reach(arrows: [Arrow], starters: [Text]) -> F64 {
+// forward. A node that isn't in `sizes` has size 1.
+fn true_reach(arrows: [Arrow], starters: [Text], sizes: Map<Text, Int> = Map()) -> F64 {
   var reach = 0.0
   for outcome in 0..(1 << arrows.size) {
     var weight = 1.0, open = List<Arrow>()
@@ -82,7 +88,7 @@ fn true_reach(arrows: [Arrow], starters: [Text]) -> F64 {
       }
     }
 
-    reach += weight * F64(told.size)
+    reach += weight * F64(told.keys().sum(name => sizes.get(name) else 1))
   }
 
   reach
@@ -229,6 +235,73 @@ test "a starter's luck in the choosing samples doesn't flatter its reach" {
   expect 4.0 < total / 100.0 < 16.0
 }
 
+// Allows for the luck of 100,000 samples among this many people: over six standard errors.
+fn is_about(found: F64, expected: F64, people: F64) -> Bool {
+  (found - expected).abs() <= 0.02 * (expected * (people - expected)).sqrt()
+}
+
+test "a large group that tells nobody beats a few small ones" {
+  arrows = [Arrow { from: "A", to: "B", chance: 1.0 }, Arrow { from: "A", to: "C", chance: 1.0 }]
+  network = network_of(arrows, Map.of_pairs([("A", 10), ("B", 10), ("C", 10), ("D", 100)]))
+  plan = network.choose_starters(2)
+  expect names_in(plan) == ["D", "A"] and plan.reach.estimate == 130.0
+  expect is_about(plan.starters[0].gain, 100.0, 130.0)
+  expect is_about(plan.starters[1].gain, 30.0, 130.0)
+
+  var unsized = network_of(arrows)
+  unsized.add_node("D")
+  expect names_in(unsized.choose_starters(2))[0] == "A"
+}
+
+test "a node of size 0 passes the news on, and can be a starter" {
+  arrows = [
+    Arrow { from: "Paper", to: "Seniors", chance: 0.8 },
+    Arrow { from: "Paper", to: "Parents", chance: 0.8 },
+  ]
+
+  sizes: Map<Text, Int> = Map.of_pairs([("Paper", 0), ("Seniors", 200), ("Parents", 300)])
+  plan = network_of(arrows, sizes).choose_starters(3)
+  expect names_in(plan) == ["Paper", "Parents", "Seniors"]
+  for at, gain in [400.0, 60.0, 40.0] { expect is_about(plan.starters[at].gain, gain, 500.0) }
+}
+
+test "a node of size 0 is never a target" {
+  network = network_of([], Map.of_pairs([("a", 0), ("b", 0), ("one", 1), ("c", 0)]))
+  expect network.estimate_reach(["a", "b", "c"], quick).estimate == 0.0
+  expect network.choose_starters(2, options: quick).starters == [
+    Starter { name: "one", gain: 1.0, newly_covered: 5000 },
+    Starter { name: "a", gain: 0.0, newly_covered: 0 },
+  ]
+}
+
+const zero = Reach { estimate: 0.0, low: 0.0, high: 0.0 }
+
+fn empty_town() -> Network {
+  network_of([Arrow { from: "Z", to: "X", chance: 1.0 }], Map.of_pairs([
+    ("X", 0),
+    ("Y", 0),
+    ("Z", 0),
+  ]))
+}
+
+test "with no people, every figure is 0, and the starters are the earliest that are eligible" {
+  plan = empty_town().choose_starters(2, eligible: ["Z", "Y"])
+  expect plan.starters == [
+    Starter { name: "Y", gain: 0.0, newly_covered: 0 },
+    Starter { name: "Z", gain: 0.0, newly_covered: 0 },
+  ]
+
+  expect plan.reach == zero and empty_town().estimate_reach(["Z"]) == zero
+}
+
+fn ten_billion() -> Network {
+  network_of([], Map.of(List.filled_by(10, n => n), n => ("{n}", 1_000_000_000)))
+}
+
+test "there can be more people than 32 bits can count" {
+  expect is_about(ten_billion().estimate_reach(["{each(0..10)}"]).estimate, 1e9, 1e10)
+}
+
 type Few = Int where 0 <= it < 5
 type Tenths = Int where 0 <= it <= 10
 
@@ -271,36 +344,52 @@ fn arrows_of(links: [(Few, Few, Tenths)]) -> List<Arrow> {
   })
 }
 
+// Each node's size, or none to leave them all unset.
+type FiveSizes = [Few; 5]?
+
+fn sizes_of(five: FiveSizes) -> Map<Text, Int> {
+  sizes = five else return Map()
+  Map.of(List.filled_by(5, n => n), n => ("{n}", Int(sizes[n])))
+}
+
 // No proof covers the odds. By luck alone, this would fail once in a trillion runs.
 test "in any small network, the range holds the true reach" (
   links: FewLinks,
+  five: FiveSizes,
   chosen: List<Few>,
   seed: Int,
 ) {
   arrows = arrows_of(links)
-  var network = network_of(arrows)
+  var network = network_of(arrows, sizes_of(five))
   for n in 0..5 { network.add_node("{n}") }
+  people = F64(people_in(network).size)
   starters = chosen.map(n => "{n}")
   options = Options { measuring_samples: 4000, confidence: 1.0 - 1e-12, seed }
   reach = network.estimate_reach(starters, options)
 
-  // The true reach is a sum of rounded terms, so it can come out just above 5.
-  expect reach.low <= min(true_reach(arrows, starters), 5.0) <= reach.high
-  expect reach.high - reach.low < 0.6
+  // The true reach is a sum of rounded terms, so it can come out just above the whole audience.
+  expect reach.low <= min(true_reach(arrows, starters, sizes_of(five)), people) <= reach.high
+  expect if people == 0.0 { reach == zero } else { reach.high - reach.low < 0.12 * people }
+}
+
+// Lists each node's name once for each of its people.
+fn people_in(network: Network) -> List<Text> {
+  network.names().flat_map(name => List.filled(network.size_of(name), name))
 }
 
 // The claims take their samples from the package's own code, so this draws them without it. The
 // choosing samples have the even streams, from 0, and the measuring ones have the odd, from 1.
 fn plain_samples(
   arrows: [Arrow],
-  names: [Text],
+  people: [Text],
   seed: Int,
   first: Int,
   count: Size,
 ) -> List<List<Text>> {
+  if people.is_empty() { return [] }
   List.filled_by(count, number => {
     var rng = random.stream(seed, first + 2 * number)
-    var sample: List<Text> = [names[rng.below(names.size)]], done = 0
+    var sample: List<Text> = [people[rng.below(people.size)]], done = 0
     while done < sample.size {
       for arrow in arrows {
         if arrow.to == sample[done] and rng.chance(arrow.chance) { sample.push_unique(arrow.from) }
@@ -315,20 +404,21 @@ fn plain_samples(
 
 fn plain_starters(
   arrows: [Arrow],
-  names: [Text],
+  network: Network,
   eligible: [Text],
   count: Size,
   options: Options,
 ) -> List<Starter> {
-  var choosing = plain_samples(arrows, names, options.seed, 0, options.choosing_samples)
-  var measuring = plain_samples(arrows, names, options.seed, 1, options.measuring_samples)
-  var left = names.filter(name => eligible.has(name)), starters = List<Starter>()
+  people = people_in(network)
+  var choosing = plain_samples(arrows, people, options.seed, 0, options.choosing_samples)
+  var measuring = plain_samples(arrows, people, options.seed, 1, options.measuring_samples)
+  var left = network.names().filter(name => eligible.has(name)), starters = List<Starter>()
   for _ in 0..count {
     scores = left.map(name => choosing.count(sample => sample.has(name)))
     newly_covered = scores.max() else panic("a node is left")
     name = left.remove(scores.find(newly_covered) else panic("the best score is a score"))
     share = F64(measuring.count(sample => sample.has(name))) / F64(options.measuring_samples)
-    starters.push(Starter { name, gain: F64(names.size) * share, newly_covered })
+    starters.push(Starter { name, gain: F64(people.size) * share, newly_covered })
     choosing.retain(sample => not sample.has(name))
     measuring.retain(sample => not sample.has(name))
   }
@@ -340,18 +430,18 @@ type FewSamples = Int where 1 <= it <= 100
 
 test "a plan is just what the plain version gives" (
   links: List<(Few, Few, Tenths)>,
+  five: FiveSizes,
   ruled_out: List<Few>,
   choosing_samples: FewSamples,
   measuring_samples: FewSamples,
   seed: Int,
 ) {
   arrows = arrows_of(links)
-  network = network_of(arrows)
-  if arrows.is_empty() { return }
+  network = network_of(arrows, sizes_of(five))
   eligible = network.names().filter(name => not ruled_out.any(n => "{n}" == name))
   options = Options { choosing_samples, measuring_samples, seed }
   expect network.choose_starters(eligible.size, eligible, options).starters
-    == plain_starters(arrows, network.names(), eligible, eligible.size, options)
+    == plain_starters(arrows, network, eligible, eligible.size, options)
 }
 
 test "so is a plan whose batches have several blocks" {
@@ -363,7 +453,7 @@ test "so is a plan whose batches have several blocks" {
   }
 
   expect network.choose_starters(4, options: options).starters
-    == plain_starters(tangle, network.names(), network.names(), 4, options)
+    == plain_starters(tangle, network, network.names(), 4, options)
 }
 
 test "no starters are a plan too, even in an empty network" {

@@ -1,9 +1,11 @@
-// Draws random samples. A sample is a random target, and the nodes that would have reached it.
+// Draws random samples. A sample's target is the node of a random person, and the sample is the
+// nodes that would have reached it.
 
 part proofs/sampling
 
 import parallel
 import random
+import ./audience { Audience, is_in }
 import ./cascade { Link, Node, Walker, is_network }
 import ./sample_sets { Block, Marks, SampleSet, block_size, file, has_bit, is_in_order, lists }
 
@@ -28,8 +30,14 @@ pub proof fn streams_differ(purpose: Purpose, sample: u32, other_purpose: Purpos
 
 // Returns a sample's nodes. The claims say what's drawn by naming this, and the code uses `redraw`,
 // which is proved to find the same nodes without setting up new scratch space.
-pub fn nodes_in(links_into: [List<Link>], seed: Int, purpose: Purpose, sample: u32) -> List<Node> {
-  proved require has_targets(links_into)
+pub fn nodes_in(
+  links_into: [List<Link>],
+  audience: Audience,
+  seed: Int,
+  purpose: Purpose,
+  sample: u32,
+) -> List<Node> {
+  proved require has_targets(links_into, audience)
   claim never panics
   claim terminates
   claim result.size > 0
@@ -39,26 +47,41 @@ pub fn nodes_in(links_into: [List<Link>], seed: Int, purpose: Purpose, sample: u
   }
 
   var walker = Walker.new(links_into.size)
-  draw(edit walker, links_into, seed, purpose, sample)
+  draw(edit walker, links_into, audience, seed, purpose, sample)
   walker.found
 }
 
 // Leaves the sample's nodes in `walker.found`, whatever the walker was last used for.
-fn redraw(edit walker: Walker, links_into: [List<Link>], seed: Int, purpose: Purpose, sample: u32) {
-  proved require has_targets(links_into), walker.node_count() == links_into.size
+fn redraw(
+  edit walker: Walker,
+  links_into: [List<Link>],
+  audience: Audience,
+  seed: Int,
+  purpose: Purpose,
+  sample: u32,
+) {
+  proved require has_targets(links_into, audience), walker.node_count() == links_into.size
   claim walker.node_count() == links_into.size
-  claim walker.found == nodes_in(links_into, seed, purpose, sample)
+  claim walker.found == nodes_in(links_into, audience, seed, purpose, sample)
 
   walker.clear()
-  draw(edit walker, links_into, seed, purpose, sample)
+  draw(edit walker, links_into, audience, seed, purpose, sample)
 }
 
-fn draw(edit walker: Walker, links_into: [List<Link>], seed: Int, purpose: Purpose, sample: u32) {
-  proved require has_targets(links_into)
+fn draw(
+  edit walker: Walker,
+  links_into: [List<Link>],
+  audience: Audience,
+  seed: Int,
+  purpose: Purpose,
+  sample: u32,
+) {
+  proved require has_targets(links_into, audience)
   proved require walker.node_count() == links_into.size and walker.found.is_empty()
   claim walker.node_count() == links_into.size
 
-  // A sample is one walk on its own stream, and its target is drawn from all the nodes.
+  // A sample is one walk on its own stream, and its target is the node of a person who's drawn from
+  // the whole audience.
   claim Walker.walk_back.calls.size == 1
   claim before random.stream(used_seed, index) {
     used_seed == seed and index == stream_index(purpose, sample)
@@ -66,15 +89,22 @@ fn draw(edit walker: Walker, links_into: [List<Link>], seed: Int, purpose: Purpo
 
   claim random.stream.calls.size == 1
   claim before random.Rng.below(source, choices) {
-    choices == links_into.size and last random.stream returned own and identical(source, own)
+    choices == audience.sizes.sum() and last random.stream returned own and identical(source, own)
   }
 
   claim before Walker.walk_back(_, links, target, _) {
-    identical(links, links_into) and last random.Rng.below returned drawn and drawn == target
+    identical(links, links_into)
+      and last random.Rng.below returned person
+      and is_in(person, target, audience.sizes)
+  }
+
+  // A node with no people is never a target.
+  claim before Walker.walk_back(_, _, target, _) {
+    target < audience.sizes.size and audience.sizes[target] > 0
   }
 
   var rng = random.stream(seed, stream_index(purpose, sample))
-  target = Node(rng.below(links_into.size))
+  target = audience.node_of(rng.below(audience.people))
   walker.walk_back(links_into, target, (_, _, chance) => rng.chance(chance))
 }
 
@@ -88,13 +118,15 @@ fn batch_start(batch: Size, item_count: SampleCount) -> Size {
 // Draws the choosing samples, and returns those that hold each eligible node.
 pub fn gather(
   links_into: [List<Link>],
+  audience: Audience,
   is_eligible: [Bool],
   sample_count: SampleCount,
   seed: Int,
 ) -> List<SampleSet> {
-  proved require has_targets(links_into), is_eligible.size == links_into.size
+  proved require audience.sizes.size == links_into.size and is_network(links_into)
+  proved require is_eligible.size == links_into.size
 
-  spec drawn = Samples { links_into, seed, purpose: :choosing, count: sample_count }
+  spec drawn = Samples { links_into, audience, seed, purpose: :choosing, count: sample_count }
   claim result.size == links_into.size
   claim every node, samples in result {
     every sample: Int {
@@ -104,10 +136,13 @@ pub fn gather(
 
   claim every samples in result { samples.ends_by(sample_count.ceil_div(block_size)) }
 
+  // With no people there are no targets, so no sample holds any node.
+  if audience.people == 0 { return List.filled(links_into.size, SampleSet.new()) }
+
   block_count = sample_count.ceil_div(block_size)
   batches = parallel.filled_by(batch_count, batch => {
     (start, end) = (batch_start(batch, block_count), batch_start(batch + 1, block_count))
-    gather_batch(links_into, is_eligible, sample_count, start, end, seed)
+    gather_batch(links_into, audience, is_eligible, sample_count, start, end, seed)
   })
 
   var samples_of = List.filled(links_into.size, SampleSet.new())
@@ -123,16 +158,18 @@ pub fn gather(
 // Returns the blocks from `start` up to `end` in order, each with the node that it belongs to.
 fn gather_batch(
   links_into: [List<Link>],
+  audience: Audience,
   is_eligible: [Bool],
   sample_count: SampleCount,
   start: Size,
   end: Size,
   seed: Int,
 ) -> List<(Node, Block)> {
-  proved require has_targets(links_into), start <= end <= sample_count.ceil_div(block_size)
+  proved require has_targets(links_into, audience),
+    start <= end <= sample_count.ceil_div(block_size)
   proved require is_eligible.size == links_into.size
 
-  spec drawn = Samples { links_into, seed, purpose: :choosing, count: sample_count }
+  spec drawn = Samples { links_into, audience, seed, purpose: :choosing, count: sample_count }
   claim are_blocks_of(result, drawn, is_eligible, start, end)
 
   // These blocks are most of a plan's memory, so none is kept for a node that can't be chosen.
@@ -158,7 +195,7 @@ fn gather_batch(
         }
       }
 
-      redraw(edit walker, links_into, seed, :choosing, u32(first + bit))
+      redraw(edit walker, links_into, audience, seed, :choosing, u32(first + bit))
       marks.add(walker.found.filter(node => is_eligible[node]), bit)
     }
 
@@ -172,13 +209,15 @@ fn gather_batch(
 // Draws the measuring samples. For each starter, returns how many hold it and no earlier starter.
 pub fn measure(
   links_into: [List<Link>],
+  audience: Audience,
   starters: [Node],
   sample_count: SampleCount,
   seed: Int,
 ) -> List<Int> {
-  proved require has_targets(links_into), every node in starters { node < links_into.size }
+  proved require has_targets(links_into, audience),
+    every node in starters { node < links_into.size }
 
-  spec drawn = Samples { links_into, seed, purpose: :measuring, count: sample_count }
+  spec drawn = Samples { links_into, audience, seed, purpose: :measuring, count: sample_count }
   claim result.size == starters.size
   claim every place, count in result {
     count == drawn.newly_covered(starters[place], starters[..place])
@@ -201,7 +240,7 @@ pub fn measure(
 
   batches = parallel.filled_by(batch_count, batch => {
     (start, end) = (batch_start(batch, sample_count), batch_start(batch + 1, sample_count))
-    measure_batch(links_into, starters, places, sample_count, start, end, seed)
+    measure_batch(links_into, audience, starters, places, sample_count, start, end, seed)
   })
 
   var totals = List.filled(starters.size, 0)
@@ -221,6 +260,7 @@ pub fn measure(
 // Returns the counts for the samples from `start` up to `end`.
 fn measure_batch(
   links_into: [List<Link>],
+  audience: Audience,
   starters: [Node],
   places: [Size],
   sample_count: SampleCount,
@@ -228,10 +268,10 @@ fn measure_batch(
   end: Size,
   seed: Int,
 ) -> List<Int> {
-  proved require has_targets(links_into), start <= end <= sample_count
+  proved require has_targets(links_into, audience), start <= end <= sample_count
   proved require places.size == links_into.size and are_places_of(places, starters)
 
-  spec drawn = Samples { links_into, seed, purpose: :measuring, count: sample_count }
+  spec drawn = Samples { links_into, audience, seed, purpose: :measuring, count: sample_count }
   claim are_counts_of(result, drawn, starters, start, end)
   claim before random.stream(_, index) { index % 2 == 1 }
 
@@ -239,7 +279,7 @@ fn measure_batch(
   for sample in start..end {
     invariant are_counts_of(counts, drawn, starters, start, sample)
 
-    redraw(edit walker, links_into, seed, :measuring, u32(sample))
+    redraw(edit walker, links_into, audience, seed, :measuring, u32(sample))
     var first = starters.size
     for node in walker.found { first = min(first, places[node]) }
     proof found_is_held(walker.found, drawn, sample)
@@ -255,19 +295,27 @@ fn measure_batch(
 
 // The claims are written in terms of these definitions, which are never compiled.
 
-pub spec fn has_targets(links_into: [List<Link>]) -> Bool {
-  links_into.size > 0 and is_network(links_into)
+pub spec fn has_targets(links_into: [List<Link>], audience: Audience) -> Bool {
+  audience.people > 0 and audience.sizes.size == links_into.size and is_network(links_into)
 }
 
 // The samples that are drawn for one purpose. They're numbered from 0.
-pub data Samples { links_into: [List<Link>], seed: Int, purpose: Purpose, count: Int }
+pub data Samples {
+  links_into: [List<Link>],
+  audience: Audience,
+  seed: Int,
+  purpose: Purpose,
+  count: Int,
+}
 
 pub spec fn Samples.holds(self, sample: Int, node: Int) -> Bool {
   opaque
 
-  has_targets(@links_into)
+  has_targets(@links_into, @audience)
     and 0 <= sample < min(@count, max_samples)
-    and any found in nodes_in(@links_into, @seed, @purpose, u32(sample)) { found == node }
+    and any found in nodes_in(@links_into, @audience, @seed, @purpose, u32(sample)) {
+      found == node
+    }
 }
 
 // Whether a sample holds any of the nodes.

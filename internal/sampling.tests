@@ -1,8 +1,11 @@
+import ./audience { NodeSize }
 import ./sample_sets { Covered }
 import ./set_helpers { set_of }
 
 type Few = u32 where it < 5
 type FewSamples = Int where 1 <= it <= 150
+
+const sizes: List<NodeSize> = [3, 0, 1, 4, 2]
 
 // Each pair is a link with an even chance.
 fn links_of(pairs: [(Few, Few)]) -> List<List<Link>> {
@@ -14,11 +17,12 @@ fn links_of(pairs: [(Few, Few)]) -> List<List<Link>> {
 // Draws samples one at a time, each with new scratch space.
 fn plain_samples(
   links_into: [List<Link>],
+  audience: Audience,
   seed: Int,
   purpose: Purpose,
   count: Size,
 ) -> List<List<Node>> {
-  List.filled_by(count, sample => nodes_in(links_into, seed, purpose, u32(sample)))
+  List.filled_by(count, sample => nodes_in(links_into, audience, seed, purpose, u32(sample)))
 }
 
 test "each eligible node gets just the choosing samples that hold it, and the others get none" (
@@ -28,22 +32,24 @@ test "each eligible node gets just the choosing samples that hold it, and the ot
   seed: Int,
 ) {
   links_into = links_of(pairs)
+  audience = Audience.of(sizes)
   var expected = List.filled(5, List<u8>())
-  for number, sample in plain_samples(links_into, seed, :choosing, count) {
+  for number, sample in plain_samples(links_into, audience, seed, :choosing, count) {
     for node in sample {
       if is_eligible[node] { expected[node].push(u8(number)) }
     }
   }
 
-  expect gather(links_into, is_eligible, count, seed) == expected.map(samples => set_of(samples))
+  expect gather(links_into, audience, is_eligible, count, seed)
+    == expected.map(samples => set_of(samples))
 }
 
 test "batches of several blocks lose no samples" {
   // With no links, each sample holds one node.
   count = each(2047, 2048, 2049, 10_001)
-  sets = gather(links_of([]), [true; 5], count, 0)
+  sets = gather(links_of([]), Audience.of(sizes), [true; 5], count, 0)
   expect sets.sum(samples => Covered.new(count).count_new(samples)) == count
-  expect measure(links_of([]), [0, 1, 2, 3, 4], count, 0).sum() == count
+  expect measure(links_of([]), Audience.of(sizes), [0, 1, 2, 3, 4], count, 0).sum() == count
 }
 
 test "a measuring sample counts once, for its earliest starter" (
@@ -53,17 +59,20 @@ test "a measuring sample counts once, for its earliest starter" (
   seed: Int,
 ) {
   links_into = links_of(pairs)
+  audience = Audience.of(sizes)
   var expected = List.filled(starters.size, 0)
-  for sample in plain_samples(links_into, seed, :measuring, count) {
+  for sample in plain_samples(links_into, audience, seed, :measuring, count) {
     if starters.find_where(node => sample.has(node)) is some(place) { expected[place] += 1 }
   }
 
-  expect measure(links_into, starters.map(node => Node(node)), count, seed) == expected
+  expect measure(links_into, audience, starters.map(node => Node(node)), count, seed) == expected
 }
 
 test "choosing and measuring share no samples" {
   // With no links, a sample is just its target, and a repeat is unlikely among so many nodes.
   links_into = List.filled(20_000, List<Link>())
-  choosing = Set.of(plain_samples(links_into, 0, :choosing, 20))
-  expect not choosing.has_any(Set.of(plain_samples(links_into, 0, :measuring, 20)))
+  ones = List<NodeSize>.filled(20_000, 1)
+  audience = Audience.of(ones)
+  choosing = Set.of(plain_samples(links_into, audience, 0, :choosing, 20))
+  expect not choosing.has_any(Set.of(plain_samples(links_into, audience, 0, :measuring, 20)))
 }

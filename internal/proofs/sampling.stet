@@ -36,8 +36,9 @@ spec fn are_blocks_of(
 }
 
 proof fn found_is_held(found: [Node], drawn: Samples, sample: Int) {
-  require has_targets(drawn.links_into), 0 <= sample < min(drawn.count, max_samples)
-  require found == nodes_in(drawn.links_into, drawn.seed, drawn.purpose, u32(sample))
+  require has_targets(drawn.links_into, drawn.audience), 0 <= sample < min(drawn.count, max_samples)
+  require found
+    == nodes_in(drawn.links_into, drawn.audience, drawn.seed, drawn.purpose, u32(sample))
 
   claim every node in 0..drawn.links_into.size {
     drawn.holds(sample, node) == any other in found { other == node }

@@ -1,0 +1,29 @@
+type Small = u32 where it <= 9
+
+test "each node has just as many people as its size" (small: List<Small>) {
+  sizes = small.map(size => NodeSize(size))
+  audience = Audience.of(sizes)
+  var expected = List<Node>()
+  for node, size in sizes { expected.grow_by(size, Node(node)) }
+  expect List.filled_by(audience.people, person => audience.node_of(person)) == expected
+}
+
+test "a node's first and last people are its own, whatever the sizes" (sizes: List<NodeSize>) {
+  audience = Audience.of(sizes)
+  var first = 0
+  for node, size in sizes {
+    if size > 0 {
+      expect audience.node_of(first) == node and audience.node_of(first + size - 1) == node
+    }
+
+    first += size
+  }
+
+  expect audience.people == first
+}
+
+test "as many people as nodes doesn't mean one in each" {
+  sizes: List<NodeSize> = [0, 2, 1]
+  audience = Audience.of(sizes)
+  expect List.filled_by(3, person => audience.node_of(person)) == [1, 1, 2]
+}
