@@ -43,6 +43,16 @@ pub data Starter {
 // The starters are in the order that they were chosen, and their gains add up to the estimate.
 pub data Plan { starters: List<Starter>, reach: Reach }
 
+// The figures for a round of a campaign, in which some nodes are told anyway. They come from the
+// same samples, so the first two estimates add up to the third. Their ranges don't.
+pub data RoundReach {
+  // What the told nodes reach alone.
+  told: Reach,
+  // The people who hear because of the starters, and otherwise wouldn't.
+  added: Reach,
+  total: Reach,
+}
+
 pub type Problem =
   | bad_chance(F64)
   | bad_confidence(F64)
@@ -216,7 +226,7 @@ pub fn Network.choose_starters(
   is_eligible = @mark_eligible(eligible)
   prove is_eligible == @names().map(name => is_allowed(name, eligible))
   picks = @pick(count, is_eligible, options)
-  (gains, reach) = @measure(picks.map(pick => pick.node), options)
+  (gains, reach) = @measure(picks.map(pick => pick.node), [], options)
   starters = List.filled_by(picks.size, at => Starter {
     name: @numbers.key_at(picks[at].node),
     gain: gains[at],
@@ -224,7 +234,7 @@ pub fn Network.choose_starters(
   })
 
   prove @nodes_of(starters) == picks.map(pick => Int(pick.node))
-  Plan { starters, reach }
+  Plan { starters, reach: reach.total }
 }
 
 // Estimates the reach of starters that you've picked yourself. Naming one twice changes nothing.
@@ -235,12 +245,30 @@ pub fn Network.estimate_reach(self, starters: [Text], options: Options = Options
     options.has_problem(problem) or @lacks_name(problem, starters)
   }
 
+  claim if succeeds { @is_reach(result, @nodes_named(starters), options) }
+
+  @estimate_round(starters, [], options).total
+}
+
+// Estimates what starters that you've picked yourself add to the nodes that are `told` anyway. A
+// starter that's already told is as if left out.
+pub fn Network.estimate_round(
+  self,
+  starters: [Text],
+  told: [Text],
+  options: Options = Options {},
+) -> RoundReach fails Problem {
+  claim succeeds == (options.are_valid() and @has_all(starters) and @has_all(told))
+  claim if fails problem {
+    options.has_problem(problem) or @lacks_name(problem, starters) or @lacks_name(problem, told)
+  }
+
   claim if succeeds {
-    @is_reach(result, starters.map(name => @node_of(name)), options)
+    @is_round_reach(result, @nodes_named(starters), @nodes_named(told), options)
   }
 
   options.check()
-  (_, reach) = @measure(@find_all(starters), options)
+  (_, reach) = @measure(@find_all(starters), @find_all(told), options)
   reach
 }
 
@@ -282,31 +310,65 @@ fn Network.pick(self, count: Int, is_eligible: [Bool], options: Options) -> List
   picks
 }
 
-// Returns what each starter adds to the reach of those before it, and the reach of them all.
-fn Network.measure(self, starters: [Node], options: Options) -> (List<F64>, Reach) {
+// Returns what each starter adds to the told nodes and the starters before it, and the figures for
+// them all.
+fn Network.measure(
+  self,
+  starters: [Node],
+  told: [Node],
+  options: Options,
+) -> (List<F64>, RoundReach) {
   proved require every node in starters { node < @numbers.size }
+  proved require every node in told { node < @numbers.size }
   proved require options.are_valid()
   claim result.0.size == starters.size
-  claim every at, gain in result.0 { @is_gain(gain, starters[at], starters[..at], options) }
-  claim @is_reach(result.1, starters, options)
+  claim every at, gain in result.0 { @is_gain(gain, starters[at], told + starters[..at], options) }
+  claim @is_round_reach(result.1, starters, told, options)
 
   // These answers are exact, and with no people there would be no targets to sample.
-  if starters.is_empty() { return ([], nobody) }
+  no_reach = RoundReach { told: nobody, added: nobody, total: nobody }
+  if starters.is_empty() and told.is_empty() { return ([], no_reach) }
   audience = Audience.of(@sizes)
-  if audience.people == 0 { return (List.filled(starters.size, 0.0), nobody) }
+  if audience.people == 0 { return (List.filled(starters.size, 0.0), no_reach) }
 
-  // The chance of reaching a random person is the share of the audience that's reached.
-  people = F64(audience.people)
+  // The told nodes go first, so a sample that holds one counts for no starter.
   samples = options.measuring_samples
-  counts = sampling.measure(@links_into, audience, starters, samples, options.seed)
-  gains = counts.map(count => people * (F64(count) / F64(samples)))
-  prove every count in counts { count >= 0 }
-  prove counts.sum() <= samples
-  prove every end in 0..=counts.size { 0 <= counts[..end].sum() <= counts.sum() }
-  hits = counts.sum()
-  (low, high) = interval.for_chance(hits, samples, options.confidence)
-  estimate = people * (F64(hits) / F64(samples))
-  (gains, Reach { estimate, low: people * low, high: people * high })
+  counts = sampling.measure(@links_into, audience, told + starters, samples, options.seed)
+  (told_counts, new_counts) = (counts[..told.size], counts[told.size..])
+  gains = new_counts.map(count => people_for(count, audience.people, options))
+  total = reach_for(counts.sum(), audience.people, options)
+
+  // When one part is empty it's exactly 0, and the other is the whole.
+  if told.is_empty() {
+    return (gains, RoundReach { told: nobody, added: total, total })
+  }
+
+  told_set = Set.of(told)
+  if starters.all(node => told_set.has(node)) {
+    return (gains, RoundReach { told: total, added: nobody, total })
+  }
+
+  (
+    gains,
+    RoundReach {
+      told: reach_for(told_counts.sum(), audience.people, options),
+      added: reach_for(new_counts.sum(), audience.people, options),
+      total,
+    },
+  )
+}
+
+// The chance of reaching a random person is the share of the audience that's reached.
+fn people_for(hits: Int, people: Int, options: Options) -> F64 {
+  F64(people) * (F64(hits) / F64(options.measuring_samples))
+}
+
+fn reach_for(hits: Int, people: Int, options: Options) -> Reach {
+  proved require options.are_valid() and 0 <= hits <= options.measuring_samples
+
+  (low, high) = interval.for_chance(hits, options.measuring_samples, options.confidence)
+  estimate = people_for(hits, people, options)
+  Reach { estimate, low: F64(people) * low, high: F64(people) * high }
 }
 
 fn Options.check(self) {
@@ -384,6 +446,8 @@ spec fn Network.nodes_of(self, starters: [Starter]) -> [Int] {
   starters.map(starter => @node_of(starter.name))
 }
 
+spec fn Network.nodes_named(self, names: [Text]) -> [Int] { names.map(name => @node_of(name)) }
+
 spec fn is_allowed(name: Str, eligible: [Text]?) -> Bool {
   if eligible is some(names) { names.has(name) } else { true }
 }
@@ -452,14 +516,37 @@ spec fn Network.is_gain(self, gain: F64, node: Int, earlier: [Int], options: Opt
 }
 
 spec fn Network.is_reach(self, reach: Reach, starters: [Int], options: Options) -> Bool {
-  if not options.are_valid() { return false }
-  if starters.is_empty() or @sizes.sum() == 0 {
-    return identical(reach, Reach { estimate: 0.0, low: 0.0, high: 0.0 })
-  }
+  if starters.is_empty() { return is_zero(reach) }
+  @is_reach_of(reach, @measuring_samples(options).covered(starters), options)
+}
 
-  hits = @measuring_samples(options).covered(starters)
+spec fn Network.is_round_reach(
+  self,
+  reach: RoundReach,
+  starters: [Int],
+  told: [Int],
+  options: Options,
+) -> Bool {
+  @is_reach(reach.told, told, options)
+    and @is_reach(reach.total, told + starters, options)
+    and if every node in starters { told.has(node) } {
+      is_zero(reach.added)
+    } else {
+      @is_reach_of(reach.added, @measuring_samples(options).added(starters, told), options)
+    }
+}
+
+// Whether these are the estimate and the range for this many of the measuring samples.
+spec fn Network.is_reach_of(self, reach: Reach, hits: Int, options: Options) -> Bool {
+  if not (options.are_valid() and 0 <= hits <= options.measuring_samples) { return false }
+  if @sizes.sum() == 0 { return is_zero(reach) }
+
   (low, high) = interval.for_chance(hits, options.measuring_samples, options.confidence)
   identical(reach.estimate, @scale_up(hits, options))
     and identical(reach.low, F64(@sizes.sum()) * low)
     and identical(reach.high, F64(@sizes.sum()) * high)
+}
+
+spec fn is_zero(reach: Reach) -> Bool {
+  identical(reach, Reach { estimate: 0.0, low: 0.0, high: 0.0 })
 }

@@ -302,6 +302,50 @@ test "there can be more people than 32 bits can count" {
   expect is_about(ten_billion().estimate_reach(["{each(0..10)}"]).estimate, 1e9, 1e10)
 }
 
+fn school_town() -> Network {
+  sizes: Map<Text, Int> = Map.of_pairs([("School", 400), ("Scouts", 50), ("Choir", 30)])
+  network_of([Arrow { from: "School", to: "Scouts", chance: 0.8 }], sizes)
+}
+
+test "my own starter only adds the people whom the told nodes would miss" {
+  reach = school_town().estimate_round(["Scouts"], told: ["School"])
+  expect is_about(reach.told.estimate, 440.0, 480.0)
+  expect is_about(reach.added.estimate, 10.0, 480.0)
+  expect is_about(reach.total.estimate, 450.0, 480.0)
+  expect reach == school_town().estimate_round(["Scouts", "School"], told: ["School", "School"])
+}
+
+test "a starter of my own that's already told is as if left out" {
+  reach = school_town().estimate_round(["School"], told: ["School"])
+  expect reach.added == zero and reach.total == reach.told
+  expect is_about(reach.told.estimate, 440.0, 480.0)
+  expect reach == school_town().estimate_round([], told: ["School"])
+}
+
+test "with nobody told, the starters add all that they reach" {
+  reach = school_town().estimate_reach(["School"], quick)
+  expect school_town().estimate_round(["School"], told: [], options: quick)
+    == RoundReach { told: zero, added: reach, total: reach }
+}
+
+test "a round's figures are all 0 with no people, or with no nodes named" {
+  nothing = RoundReach { told: zero, added: zero, total: zero }
+  expect empty_town().estimate_round(["Z"], told: ["X"]) == nothing
+  expect each(Network.new(), school_town()).estimate_round([], told: []) == nothing
+}
+
+test "the last of ten billion people can be added" {
+  network = ten_billion()
+  last = "{each(0..10)}"
+  reach = network.estimate_round([last], told: network.names().filter(name => name != last))
+  expect is_about(reach.added.estimate, 1e9, 1e10) and reach.total.estimate == 1e10
+}
+
+test "an estimate is refused if a told name is unknown, even with no starters or no people" {
+  expect school_town().estimate_round(["Choir"], told: ["Shcool"]) fails :unknown_node("Shcool")
+  expect empty_town().estimate_round([], told: ["X", "W"]) fails :unknown_node("W")
+}
+
 type Few = Int where 0 <= it < 5
 type Tenths = Int where 0 <= it <= 10
 
@@ -370,6 +414,29 @@ test "in any small network, the range holds the true reach" (
   // The true reach is a sum of rounded terms, so it can come out just above the whole audience.
   expect reach.low <= min(true_reach(arrows, starters, sizes_of(five)), people) <= reach.high
   expect if people == 0.0 { reach == zero } else { reach.high - reach.low < 0.12 * people }
+}
+
+// The truth is worked out by spreading the news forward, with and without the starters.
+test "in any small network, each of a round's ranges holds its true figure" (
+  links: FewLinks,
+  sizes: [Few; 5],
+  chosen: List<Few>,
+  first_round: List<Few>,
+  seed: Int,
+) {
+  arrows = arrows_of(links)
+  network = network_of(arrows, sizes_of(sizes))
+  (starters, told) = (chosen.map(n => "{n}"), first_round.map(n => "{n}"))
+  options = Options { measuring_samples: 4000, confidence: 1.0 - 1e-12, seed }
+  reach = network.estimate_round(starters, told, options)
+
+  people = F64(people_in(network).size)
+  alone = min(true_reach(arrows, told, sizes_of(sizes)), people)
+  total = min(true_reach(arrows, told + starters, sizes_of(sizes)), people)
+  expect reach.told.low <= alone <= reach.told.high
+  expect reach.added.low <= total - alone <= reach.added.high
+  expect reach.total.low <= total <= reach.total.high
+  expect (reach.told.estimate + reach.added.estimate - reach.total.estimate).abs() < 1e-12
 }
 
 // Lists each node's name once for each of its people.

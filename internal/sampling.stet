@@ -332,3 +332,9 @@ pub spec fn Samples.newly_covered(self, node: Int, earlier: [Int]) -> Int {
 pub spec fn Samples.covered(self, nodes: [Int]) -> Int {
   range_list(0, @count).count(sample => @is_covered(sample, nodes))
 }
+
+// The number of samples that hold any of the nodes, and none of those that are told.
+pub spec fn Samples.added(self, nodes: [Int], told: [Int]) -> Int {
+  range_list(0, @count)
+    .count(sample => @is_covered(sample, nodes) and not @is_covered(sample, told))
+}
