@@ -33,10 +33,10 @@ const nobody = Reach { estimate: 0.0, low: 0.0, high: 0.0 }
 
 pub data Starter {
   name: Text,
-  // How many more people hear the news than with only the earlier starters. It's measured on the
-  // fresh samples, so a starter's gain can come out a little above an earlier one's.
+  // How many more people hear than with only the told nodes and earlier starters. It's measured on
+  // the fresh samples, so a starter's gain can come out a little above an earlier one's.
   gain: F64,
-  // Why it was chosen: the choosing samples that hold it and no earlier starter.
+  // Why it was chosen: the choosing samples that hold it, and no told node or earlier starter.
   newly_covered: Int,
 }
 
@@ -52,6 +52,9 @@ pub data RoundReach {
   added: Reach,
   total: Reach,
 }
+
+// The starters are in the order that they were chosen, and their gains add up to `reach.added`.
+pub data RoundPlan { starters: List<Starter>, reach: RoundReach }
 
 pub type Problem =
   | bad_chance(F64)
@@ -222,11 +225,81 @@ pub fn Network.choose_starters(
 
   claim if succeeds { @is_reach(result.reach, @nodes_of(result.starters), options) }
 
+  RoundPlan { starters, reach } = @choose_round(count, [], eligible, options)
+  Plan { starters, reach: reach.total }
+}
+
+// Chooses `count` starters to add the most to the nodes that are `told` anyway. Those hear for
+// certain and pass the news on. They're never chosen, even if they're listed as `eligible`.
+pub fn Network.choose_round(
+  self,
+  count: Int,
+  told: [Text],
+  eligible: [Text]? = none,
+  options: Options = Options {},
+) -> RoundPlan fails Problem {
+  spec listed = eligible else []
+  spec eligible_count = @names().count(name => is_allowed(name, eligible) and not told.has(name))
+  spec told_nodes = @nodes_named(told)
+
+  // A request is only refused if it can't be met, and the reason that's given is true.
+  claim succeeds
+    == (options.are_valid()
+      and @has_all(listed)
+      and @has_all(told)
+      and 0 <= count <= eligible_count)
+  claim if fails problem {
+    match problem {
+      :bad_starter_count(asked) => asked == count and count < 0
+      :too_few_eligible(found) => found == eligible_count and found < count
+      else =>
+        options.has_problem(problem) or @lacks_name(problem, listed) or @lacks_name(problem, told)
+    }
+  }
+
+  claim if succeeds { result.starters.size == count }
+  claim if succeeds {
+    every j in 0..result.starters.size {
+      every i in 0..j { result.starters[i].name != result.starters[j].name }
+    }
+  }
+
+  claim if succeeds and eligible is some(names) {
+    every starter in result.starters { names.has(starter.name) }
+  }
+
+  // Nobody is sent to a node that's already told.
+  claim if succeeds {
+    every starter in result.starters { not told.has(starter.name) }
+  }
+
+  // Each starter covers the most choosing samples that the told nodes and the earlier ones don't.
+  claim if succeeds {
+    every at, starter in result.starters {
+      earlier = told_nodes + @nodes_of(result.starters)[..at]
+      @is_best(starter, earlier, eligible, @choosing_samples(options))
+    }
+  }
+
+  // The gains and the figures are counted on the measuring samples.
+  claim if succeeds {
+    every at, starter in result.starters {
+      earlier = told_nodes + @nodes_of(result.starters)[..at]
+      @is_gain(starter.gain, @node_of(starter.name), earlier, options)
+    }
+  }
+
+  claim if succeeds {
+    @is_round_reach(result.reach, @nodes_of(result.starters), told_nodes, options)
+  }
+
   options.check()
-  is_eligible = @mark_eligible(eligible)
-  prove is_eligible == @names().map(name => is_allowed(name, eligible))
-  picks = @pick(count, is_eligible, options)
-  (gains, reach) = @measure(picks.map(pick => pick.node), [], options)
+  var is_eligible = @mark_eligible(eligible)
+  already = @find_all(told)
+  for node in already { is_eligible[node] = false }
+  prove is_eligible == @names().map(name => is_allowed(name, eligible) and not told.has(name))
+  picks = @pick(count, is_eligible, already, options)
+  (gains, reach) = @measure(picks.map(pick => pick.node), already, options)
   starters = List.filled_by(picks.size, at => Starter {
     name: @numbers.key_at(picks[at].node),
     gain: gains[at],
@@ -234,7 +307,7 @@ pub fn Network.choose_starters(
   })
 
   prove @nodes_of(starters) == picks.map(pick => Int(pick.node))
-  Plan { starters, reach: reach.total }
+  RoundPlan { starters, reach }
 }
 
 // Estimates the reach of starters that you've picked yourself. Naming one twice changes nothing.
@@ -288,13 +361,20 @@ fn Network.mark_eligible(self, eligible: [Text]?) -> List<Bool> {
   is_eligible
 }
 
-fn Network.pick(self, count: Int, is_eligible: [Bool], options: Options) -> List<greedy.Pick> {
+fn Network.pick(
+  self,
+  count: Int,
+  is_eligible: [Bool],
+  told: [Node],
+  options: Options,
+) -> List<greedy.Pick> {
   proved require is_eligible.size == @numbers.size and options.are_valid()
+  proved require every node in told { node < @numbers.size }
 
   spec drawn = @choosing_samples(options)
   claim if succeeds {
     every at, pick in result {
-      is_best_pick(pick, result.map(each => Int(each.node))[..at], is_eligible, drawn)
+      is_best_pick(pick, told + result.map(each => Int(each.node))[..at], is_eligible, drawn)
     }
   }
 
@@ -304,9 +384,10 @@ fn Network.pick(self, count: Int, is_eligible: [Bool], options: Options) -> List
 
   if count == 0 { return [] }
   samples = options.choosing_samples
-  samples_of = sampling.gather(@links_into, Audience.of(@sizes), is_eligible, samples, options.seed)
+  audience = Audience.of(@sizes)
+  samples_of = sampling.gather(@links_into, audience, is_eligible, told, samples, options.seed)
   picks = greedy.choose(samples_of, samples, is_eligible, count)
-  proof picks_are_best(picks, samples_of, is_eligible, drawn)
+  proof picks_are_best(picks, samples_of, is_eligible, told, drawn)
   picks
 }
 

@@ -346,6 +346,58 @@ test "an estimate is refused if a told name is unknown, even with no starters or
   expect empty_town().estimate_round([], told: ["X", "W"]) fails :unknown_node("W")
 }
 
+fn names_in_round(plan: RoundPlan) -> List<Text> { plan.starters.map(starter => starter.name) }
+
+test "a second round goes to the people whom the first would miss" {
+  one = school_town().choose_round(1, told: ["School"])
+  expect names_in_round(one) == ["Choir"]
+  expect is_about(one.reach.told.estimate, 440.0, 480.0)
+  expect is_about(one.reach.added.estimate, 30.0, 480.0)
+  expect is_about(one.reach.total.estimate, 470.0, 480.0)
+
+  two = school_town().choose_round(2, told: ["School"])
+  expect names_in_round(two) == ["Choir", "Scouts"] and two.reach.total.estimate == 480.0
+  expect is_about(two.starters[0].gain, 30.0, 480.0) and is_about(two.starters[1].gain, 10.0, 480.0)
+  expect school_town().choose_round(3, told: ["School"]) fails :too_few_eligible(2)
+}
+
+test "a told node isn't eligible even if it's listed, and counts once" {
+  told: List<Text> = ["School", "School"]
+  eligible: List<Text> = ["School", "Scouts"]
+  plan = school_town().choose_round(1, told, eligible)
+  expect names_in_round(plan) == ["Scouts"] and is_about(plan.starters[0].gain, 10.0, 480.0)
+  expect school_town().choose_round(2, told, eligible) fails :too_few_eligible(1)
+  expect school_town().choose_round(each(0, 1), told: ["Shcool"]) fails :unknown_node("Shcool")
+}
+
+test "when the told nodes reach everyone, the starters get no credit, but some doubt is left" {
+  plan = sure_network([("A", "B C")]).choose_round(2, told: ["A"])
+  expect plan.starters == [
+    Starter { name: "B", gain: 0.0, newly_covered: 0 },
+    Starter { name: "C", gain: 0.0, newly_covered: 0 },
+  ]
+
+  RoundReach { told, added, total } = plan.reach
+  expect told.estimate == 3.0 and total.estimate == 3.0
+  expect added.estimate == 0.0 and added.low == 0.0 and added.high.to_fixed(5) == "0.00011"
+}
+
+test "with no people, a round's starters are the earliest that aren't told" {
+  expect empty_town().choose_round(2, told: ["X"]) == RoundPlan {
+    starters: [
+      Starter { name: "Y", gain: 0.0, newly_covered: 0 },
+      Starter { name: "Z", gain: 0.0, newly_covered: 0 },
+    ],
+    reach: RoundReach { told: zero, added: zero, total: zero },
+  }
+}
+
+test "a round with no starters still says what the told nodes reach, even if that's everyone" {
+  plan = school_town().choose_round(0, told: ["Choir", "Scouts", "School"], options: quick)
+  expect plan.starters.is_empty() and plan.reach.added == zero
+  expect plan.reach.told.estimate == 480.0 and plan.reach.total == plan.reach.told
+}
+
 type Few = Int where 0 <= it < 5
 type Tenths = Int where 0 <= it <= 10
 
@@ -469,28 +521,51 @@ fn plain_samples(
   })
 }
 
-fn plain_starters(
+fn plain_round(
   arrows: [Arrow],
   network: Network,
   eligible: [Text],
+  told: [Text],
   count: Size,
   options: Options,
-) -> List<Starter> {
+) -> RoundPlan {
   people = people_in(network)
   var choosing = plain_samples(arrows, people, options.seed, 0, options.choosing_samples)
   var measuring = plain_samples(arrows, people, options.seed, 1, options.measuring_samples)
-  var left = network.names().filter(name => eligible.has(name)), starters = List<Starter>()
+  all = measuring.size
+  choosing.retain(sample => not told.any(name => sample.has(name)))
+  measuring.retain(sample => not told.any(name => sample.has(name)))
+  untold = measuring.size
+
+  var left = network.names().filter(name => eligible.has(name) and not told.has(name))
+  var starters = List<Starter>()
   for _ in 0..count {
     scores = left.map(name => choosing.count(sample => sample.has(name)))
     newly_covered = scores.max() else panic("a node is left")
     name = left.remove(scores.find(newly_covered) else panic("the best score is a score"))
-    share = F64(measuring.count(sample => sample.has(name))) / F64(options.measuring_samples)
-    starters.push(Starter { name, gain: F64(people.size) * share, newly_covered })
+    gain = plain_reach(measuring.count(sample => sample.has(name)), people.size, options).estimate
+    starters.push(Starter { name, gain, newly_covered })
     choosing.retain(sample => not sample.has(name))
     measuring.retain(sample => not sample.has(name))
   }
 
-  starters
+  var reach = RoundReach { told: zero, added: zero, total: zero }
+  if told.size > 0 { reach.told = plain_reach(all - untold, people.size, options) }
+  if count > 0 {
+    reach.added = plain_reach(untold - measuring.size, people.size, options)
+  }
+
+  if told.size + count > 0 {
+    reach.total = plain_reach(all - measuring.size, people.size, options)
+  }
+
+  RoundPlan { starters, reach }
+}
+
+fn plain_reach(hits: Size, people: Size, options: Options) -> Reach {
+  share = F64(hits) / F64(options.measuring_samples)
+  (low, high) = interval.for_chance(hits, options.measuring_samples, options.confidence)
+  Reach { estimate: F64(people) * share, low: F64(people) * low, high: F64(people) * high }
 }
 
 type FewSamples = Int where 1 <= it <= 100
@@ -508,7 +583,7 @@ test "a plan is just what the plain version gives" (
   eligible = network.names().filter(name => not ruled_out.any(n => "{n}" == name))
   options = Options { choosing_samples, measuring_samples, seed }
   expect network.choose_starters(eligible.size, eligible, options).starters
-    == plain_starters(arrows, network, eligible, eligible.size, options)
+    == plain_round(arrows, network, eligible, [], eligible.size, options).starters
 }
 
 test "so is a plan whose batches have several blocks" {
@@ -520,7 +595,44 @@ test "so is a plan whose batches have several blocks" {
   }
 
   expect network.choose_starters(4, options: options).starters
-    == plain_starters(tangle, network, network.names(), 4, options)
+    == plain_round(tangle, network, network.names(), [], 4, options).starters
+}
+
+type FewNodes = List<Few> where it.size <= 3
+
+test "a round is just what the plain version gives, and is measured as my own starters are" (
+  links: List<(Few, Few, Tenths)>,
+  sizes: [Few; 5],
+  ruled_out: FewNodes,
+  first_round: FewNodes,
+  wanted: Few,
+  choosing_samples: FewSamples,
+  measuring_samples: FewSamples,
+  seed: Int,
+) {
+  arrows = arrows_of(links)
+  network = network_of(arrows, sizes_of(sizes))
+  eligible = network.names().filter(name => not ruled_out.any(n => "{n}" == name))
+  told = first_round.map(n => "{n}")
+  options = Options { choosing_samples, measuring_samples, seed }
+  left = eligible.count(name => not told.has(name))
+  expect network.choose_round(left + 1, told, eligible, options) fails :too_few_eligible(left)
+
+  count = min(wanted, left)
+  plan = network.choose_round(count, told, eligible, options)
+  expect plan == plain_round(arrows, network, eligible, told, count, options)
+  expect plan.reach == network.estimate_round(told + names_in_round(plan), told, options)
+
+  var gains = 0.0
+  for starter in plan.starters { gains += starter.gain }
+  expect (gains - plan.reach.added.estimate).abs() < 1e-12
+}
+
+test "so is a round whose batches have several blocks" {
+  network = network_of(tangle, Map.of_pairs([("a", 0), ("c", 30), ("e", 7), ("f", 12)]))
+  options = Options { choosing_samples: 4500, measuring_samples: 4321 }
+  expect network.choose_round(3, told: ["b"], options: options)
+    == plain_round(tangle, network, network.names(), ["b"], 3, options)
 }
 
 test "no starters are a plan too, even in an empty network" {

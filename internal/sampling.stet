@@ -115,22 +115,24 @@ fn batch_start(batch: Size, item_count: SampleCount) -> Size {
   item_count * batch / batch_count
 }
 
-// Draws the choosing samples, and returns those that hold each eligible node.
+// Draws the choosing samples, and returns those that hold each eligible node. A sample that holds a
+// told node is covered from the start, so it's left out.
 pub fn gather(
   links_into: [List<Link>],
   audience: Audience,
   is_eligible: [Bool],
+  told: [Node],
   sample_count: SampleCount,
   seed: Int,
 ) -> List<SampleSet> {
   proved require audience.sizes.size == links_into.size and is_network(links_into)
-  proved require is_eligible.size == links_into.size
+  proved require is_eligible.size == links_into.size, every node in told { node < links_into.size }
 
   spec drawn = Samples { links_into, audience, seed, purpose: :choosing, count: sample_count }
   claim result.size == links_into.size
   claim every node, samples in result {
     every sample: Int {
-      samples.has(sample) == (is_eligible[node] and drawn.holds(sample, node))
+      samples.has(sample) == (is_eligible[node] and drawn.holds_new(sample, node, told))
     }
   }
 
@@ -139,15 +141,18 @@ pub fn gather(
   // With no people there are no targets, so no sample holds any node.
   if audience.people == 0 { return List.filled(links_into.size, SampleSet.new()) }
 
+  var is_told = List.filled(links_into.size, false)
+  for node in told { is_told[node] = true }
+
   block_count = sample_count.ceil_div(block_size)
   batches = parallel.filled_by(batch_count, batch => {
     (start, end) = (batch_start(batch, block_count), batch_start(batch + 1, block_count))
-    gather_batch(links_into, audience, is_eligible, sample_count, start, end, seed)
+    gather_batch(links_into, audience, is_eligible, told, is_told, sample_count, start, end, seed)
   })
 
   var samples_of = List.filled(links_into.size, SampleSet.new())
   for batch, blocks in take batches {
-    invariant is_filed(samples_of, drawn, is_eligible, batch_start(batch, block_count))
+    invariant is_filed(samples_of, drawn, is_eligible, told, batch_start(batch, block_count))
 
     file(edit samples_of, blocks)
   }
@@ -160,6 +165,8 @@ fn gather_batch(
   links_into: [List<Link>],
   audience: Audience,
   is_eligible: [Bool],
+  told: [Node],
+  is_told: [Bool],
   sample_count: SampleCount,
   start: Size,
   end: Size,
@@ -168,9 +175,10 @@ fn gather_batch(
   proved require has_targets(links_into, audience),
     start <= end <= sample_count.ceil_div(block_size)
   proved require is_eligible.size == links_into.size
+  proved require is_told.size == links_into.size and are_marks_of(is_told, told)
 
   spec drawn = Samples { links_into, audience, seed, purpose: :choosing, count: sample_count }
-  claim are_blocks_of(result, drawn, is_eligible, start, end)
+  claim are_blocks_of(result, drawn, is_eligible, told, start, end)
 
   // These blocks are most of a plan's memory, so none is kept for a node that can't be chosen.
   claim every (node, _) in result { node < is_eligible.size and is_eligible[node] }
@@ -184,22 +192,23 @@ fn gather_batch(
     invariant marks.bits.size == links_into.size and marks.seen.is_empty()
 
     // The blocks so far are right, and the marks only ever hold the current one.
-    invariant are_blocks_of(blocks, drawn, is_eligible, start, number)
+    invariant are_blocks_of(blocks, drawn, is_eligible, told, start, number)
 
     first = number * block_size
     for bit in 0..min(block_size, sample_count - first) {
       invariant every node, bits in marks.bits {
         every other in 0..block_size {
           has_bit(bits, other)
-            == (other < bit and is_eligible[node] and drawn.holds(first + other, node))
+            == (other < bit and is_eligible[node] and drawn.holds_new(first + other, node, told))
         }
       }
 
       redraw(edit walker, links_into, audience, seed, :choosing, u32(first + bit))
+      if not told.is_empty() and walker.found.any(node => is_told[node]) { continue }
       marks.add(walker.found.filter(node => is_eligible[node]), bit)
     }
 
-    proof one_more_block(blocks, marks, drawn, is_eligible, start, u32(number))
+    proof one_more_block(blocks, marks, drawn, is_eligible, told, start, u32(number))
     marks.move_to(edit blocks, u32(number))
   }
 
@@ -321,6 +330,11 @@ pub spec fn Samples.holds(self, sample: Int, node: Int) -> Bool {
 // Whether a sample holds any of the nodes.
 pub spec fn Samples.is_covered(self, sample: Int, nodes: [Int]) -> Bool {
   any node in nodes { @holds(sample, node) }
+}
+
+// Whether a sample holds the node, and none of those that are told.
+pub spec fn Samples.holds_new(self, sample: Int, node: Int, told: [Int]) -> Bool {
+  @holds(sample, node) and not @is_covered(sample, told)
 }
 
 // The number of samples that hold the node and none of the earlier ones.

@@ -25,29 +25,32 @@ fn plain_samples(
   List.filled_by(count, sample => nodes_in(links_into, audience, seed, purpose, u32(sample)))
 }
 
-test "each eligible node gets just the choosing samples that hold it, and the others get none" (
+test "an eligible node gets just the choosing samples with it and no told node, and others none" (
   pairs: List<(Few, Few)>,
   is_eligible: [Bool; 5],
+  some_told: List<Few>,
   count: FewSamples,
   seed: Int,
 ) {
   links_into = links_of(pairs)
   audience = Audience.of(sizes)
+  told = each(List<Node>(), some_told.map(node => Node(node)))
   var expected = List.filled(5, List<u8>())
   for number, sample in plain_samples(links_into, audience, seed, :choosing, count) {
+    if told.any(node => sample.has(node)) { continue }
     for node in sample {
       if is_eligible[node] { expected[node].push(u8(number)) }
     }
   }
 
-  expect gather(links_into, audience, is_eligible, count, seed)
+  expect gather(links_into, audience, is_eligible, told, count, seed)
     == expected.map(samples => set_of(samples))
 }
 
 test "batches of several blocks lose no samples" {
   // With no links, each sample holds one node.
   count = each(2047, 2048, 2049, 10_001)
-  sets = gather(links_of([]), Audience.of(sizes), [true; 5], count, 0)
+  sets = gather(links_of([]), Audience.of(sizes), [true; 5], [], count, 0)
   expect sets.sum(samples => Covered.new(count).count_new(samples)) == count
   expect measure(links_of([]), Audience.of(sizes), [0, 1, 2, 3, 4], count, 0).sum() == count
 }

@@ -19,21 +19,29 @@ spec fn is_best_pick(
     }
 }
 
-spec fn is_set_of(node: Int, samples_of: [SampleSet], drawn: Samples) -> Bool {
-  0 <= node < samples_of.size
-    and every sample: Int { samples_of[node].has(sample) == drawn.holds(sample, node) }
+spec fn is_set_of(node: Int, samples_of: [SampleSet], told: [Int], drawn: Samples) -> Bool {
+  0 <= node < samples_of.size and every sample: Int {
+    samples_of[node].has(sample) == drawn.holds_new(sample, node, told)
+  }
 }
 
-proof fn gains_agree(node: Int, picks: [greedy.Pick], samples_of: [SampleSet], drawn: Samples) {
-  require is_set_of(node, samples_of, drawn), 0 <= drawn.count <= sampling.max_samples
-  require every pick in picks { is_set_of(pick.node, samples_of, drawn) }
+proof fn gains_agree(
+  node: Int,
+  picks: [greedy.Pick],
+  samples_of: [SampleSet],
+  told: [Int],
+  drawn: Samples,
+) {
+  require is_set_of(node, samples_of, told, drawn), 0 <= drawn.count <= sampling.max_samples
+  require every pick in picks { is_set_of(pick.node, samples_of, told, drawn) }
 
   spec end = drawn.count.round_up(block_size)
-  spec earlier = picks.map(pick => Int(pick.node))
+  spec earlier = told + picks.map(pick => Int(pick.node))
   claim greedy.gain(node, samples_of, end, picks) == drawn.newly_covered(node, earlier)
 
   prove every sample in 0..end {
-    greedy.is_covered(sample, samples_of, picks) == drawn.is_covered(sample, earlier)
+    (drawn.is_covered(sample, told) or greedy.is_covered(sample, samples_of, picks))
+      == drawn.is_covered(sample, earlier)
   }
 
   prove greedy.gain(node, samples_of, end, picks) == range_list(0, end)
@@ -50,11 +58,12 @@ proof fn picks_are_best(
   picks: [greedy.Pick],
   samples_of: [SampleSet],
   is_eligible: [Bool],
+  told: [Int],
   drawn: Samples,
 ) {
   require is_eligible.size == samples_of.size, 0 <= drawn.count <= sampling.max_samples
   require every node, is_set in is_eligible {
-    if is_set { is_set_of(node, samples_of, drawn) }
+    if is_set { is_set_of(node, samples_of, told, drawn) }
   }
 
   require every at, pick in picks {
@@ -62,15 +71,15 @@ proof fn picks_are_best(
   }
 
   claim every at, pick in picks {
-    is_best_pick(pick, picks.map(each => Int(each.node))[..at], is_eligible, drawn)
+    is_best_pick(pick, told + picks.map(each => Int(each.node))[..at], is_eligible, drawn)
   } by {
     prove every node in 0..samples_of.size {
       if is_eligible[node] {
         greedy.gain(node, samples_of, drawn.count.round_up(block_size), picks[..at])
-          == drawn.newly_covered(node, picks[..at].map(each => Int(each.node)))
+          == drawn.newly_covered(node, told + picks[..at].map(each => Int(each.node)))
       }
     } by {
-      if is_eligible[node] { gains_agree(node, picks[..at], samples_of, drawn) }
+      if is_eligible[node] { gains_agree(node, picks[..at], samples_of, told, drawn) }
     }
   }
 }

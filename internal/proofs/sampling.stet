@@ -4,11 +4,17 @@ part of sampling
 
 // Whether each eligible node has just its samples from the blocks before `end`, and no other has
 // any.
-spec fn is_filed(samples_of: [SampleSet], drawn: Samples, is_eligible: [Bool], end: Int) -> Bool {
+spec fn is_filed(
+  samples_of: [SampleSet],
+  drawn: Samples,
+  is_eligible: [Bool],
+  told: [Int],
+  end: Int,
+) -> Bool {
   samples_of.size == is_eligible.size and every node, samples in samples_of {
     samples.ends_by(end) and every sample: Int {
       samples.has(sample)
-        == (sample < block_size * end and is_eligible[node] and drawn.holds(sample, node))
+        == (sample < block_size * end and is_eligible[node] and drawn.holds_new(sample, node, told))
     }
   }
 }
@@ -18,6 +24,7 @@ spec fn are_blocks_of(
   blocks: [(Node, Block)],
   drawn: Samples,
   is_eligible: [Bool],
+  told: [Int],
   start: Int,
   end: Int,
 ) -> Bool {
@@ -30,9 +37,15 @@ spec fn are_blocks_of(
         lists(blocks, node, sample)
           == (block_size * start <= sample < block_size * end
             and is_eligible[node]
-            and drawn.holds(sample, node))
+            and drawn.holds_new(sample, node, told))
       }
     }
+}
+
+// Whether just these nodes are marked.
+spec fn are_marks_of(is_marked: [Bool], nodes: [Int]) -> Bool {
+  (every node in nodes { 0 <= node < is_marked.size })
+    and every node, is_set in is_marked { is_set == nodes.has(node) }
 }
 
 proof fn found_is_held(found: [Node], drawn: Samples, sample: Int) {
@@ -50,19 +63,21 @@ proof fn one_more_block(
   marks: Marks,
   drawn: Samples,
   is_eligible: [Bool],
+  told: [Int],
   start: Int,
   number: u32,
 ) {
-  require 0 <= start <= number, are_blocks_of(blocks, drawn, is_eligible, start, number)
+  require 0 <= start <= number, are_blocks_of(blocks, drawn, is_eligible, told, start, number)
   require marks.bits.size == is_eligible.size
   require every node, bits in marks.bits {
     every bit in 0..block_size {
-      has_bit(bits, bit) == (is_eligible[node] and drawn.holds(block_size * number + bit, node))
+      has_bit(bits, bit)
+        == (is_eligible[node] and drawn.holds_new(block_size * number + bit, node, told))
     }
   }
 
   spec added = marks.seen.map(node => (node, Block { number, bits: marks.bits[node] }))
-  claim are_blocks_of(blocks + added, drawn, is_eligible, start, number + 1)
+  claim are_blocks_of(blocks + added, drawn, is_eligible, told, start, number + 1)
 }
 
 // Whether each node has its first place among the starters, or else the place after them all.
