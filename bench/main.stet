@@ -17,13 +17,28 @@ fn random_network(node_count: Size, chance: F64) -> Network {
 
 fn run(node_count: Size, chance: F64, starter_count: Size, samples: Int) {
   start = Clock.monotonic()
-  network = random_network(node_count, chance)
+  var network = random_network(node_count, chance)
   built = Clock.monotonic()
   options = Options { choosing_samples: samples, measuring_samples: samples }
   plan = network.choose_starters(starter_count, options: options)
   Log.line("built in {built - start}, and chose in {Clock.monotonic() - built}")
 
   Console.print("{node_count} nodes: {plan.reach}")
+  for starter in plan.starters { Console.print("  {starter}") }
+  run_round(edit network, starter_count, options)
+}
+
+// Gives the nodes uneven sizes, and tells one in 200. This should take about as long as before.
+fn run_round(edit network: Network, starter_count: Size, options: Options) {
+  var rng = random.new(2)
+  for name in network.names() { network.set_size(name, rng.below(1 + rng.below(2000))) }
+  told = network.names().filter(_ => rng.below(200) == 0)
+
+  start = Clock.monotonic()
+  plan = network.choose_round(starter_count, told, options: options)
+  Log.line("with sizes, chose a round in {Clock.monotonic() - start}")
+
+  Console.print("{told.size} told: {plan.reach}")
   for starter in plan.starters { Console.print("  {starter}") }
 }
 

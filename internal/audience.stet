@@ -5,21 +5,28 @@ import ./cascade { Node }
 // The number of people who hear when a node does.
 pub type NodeSize = u32 where it <= 1_000_000_000
 
+// A node, and the number of people in the nodes before it.
+data Signpost { node: Node, people_before: Int }
+
+// More signposts would shorten the search for a person, but fewer of them would fit in the cache.
+const nodes_per_signpost = 8
+
 // People are numbered from 0, one node after another. So the node of a random person is a random
 // node in exact proportion to its size.
 pub type Audience {
   pub readonly sizes: [NodeSize],
   pub readonly people: Int,
-  // For each node, the number of people in it and those before it. It's left empty if every size is
-  // 1, since each person then has their node's number.
-  ends: List<Int>,
+  // Signpost i points to the node of person `i * spacing`. There are none if every size is 1, since
+  // each person then has their node's number.
+  signposts: List<Signpost>,
+  spacing: Int,
 }
   claim @sizes.size < 1 << 32
-  claim @people == @sizes.sum() and @people >= 0
-  claim if @ends.is_empty() {
-    every size in @sizes { size == 1 }
-  } else {
-    @ends.size == @sizes.size and every node, end in @ends { end == @sizes[..=node].sum() }
+  claim @people == @sizes.sum() and @people >= 0 and @spacing > 0
+  claim @signposts.size * @spacing >= @people
+    or (@signposts.is_empty() and every size in @sizes { size == 1 })
+  claim every at, post in @signposts {
+    post.node < @sizes.size and post.people_before == @sizes[..post.node].sum() <= at * @spacing
   }
 
 pub fn Audience.of(sizes: [NodeSize]) -> Audience {
@@ -28,25 +35,40 @@ pub fn Audience.of(sizes: [NodeSize]) -> Audience {
   claim terminates
   claim result.sizes == sizes
 
-  if sizes.all(size => size == 1) { return Audience { sizes, people: sizes.size, ends: [] } }
-
-  var people = 0, ends = List<Int>()
-  ends.reserve(sizes.size)
-  for size in sizes {
-    people += size
-    ends.push(people)
+  if sizes.all(size => size == 1) {
+    return Audience { sizes, people: sizes.size, signposts: [], spacing: 1 }
   }
 
-  Audience { sizes, people, ends }
+  people = sizes.sum(size => Int(size))
+  spacing = people / (sizes.size / nodes_per_signpost + 1) + 1
+  var signposts = List<Signpost>(), people_before = 0
+  for node, size in sizes {
+    while signposts.size * spacing < people_before + size {
+      signposts.push(Signpost { node: Node(node), people_before })
+    }
+
+    people_before += size
+  }
+
+  Audience { sizes, people, signposts, spacing }
 }
 
-// Returns the node that a person is in.
+// Returns the node that a person is in. The signposts are evenly spaced among the people, so for a
+// random person this passes only a few nodes on average, however uneven the sizes are. A binary
+// search of a million nodes would take longer than the rest of a small sample.
 pub fn Audience.node_of(self, person: Int) -> Node {
   proved require 0 <= person < @people
   claim is_in(person, result, @sizes)
 
-  if @ends.is_empty() { return Node(person) }
-  Node(@ends.partition_point(end => end <= person))
+  if @signposts.is_empty() { return Node(person) }
+  post = @signposts[person / @spacing]
+  var node = post.node, to_pass = person - post.people_before
+  while to_pass >= @sizes[node] {
+    to_pass -= @sizes[node]
+    node += 1
+  }
+
+  node
 }
 
 // The claims are written in terms of this definition, which is never compiled.
