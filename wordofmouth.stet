@@ -294,9 +294,14 @@ pub fn Network.choose_round(
   }
 
   options.check()
-  var is_eligible = @mark_eligible(eligible)
   already = @find_all(told)
-  for node in already { is_eligible[node] = false }
+  prove told_nodes == already.map(node => Int(node))
+  var is_eligible = @mark_eligible(eligible)
+  rule_out(edit is_eligible, already)
+  prove every node in 0..@numbers.size {
+    (any other in already { other == node }) == told.has(@numbers.key_at(node))
+  }
+
   prove is_eligible == @names().map(name => is_allowed(name, eligible) and not told.has(name))
   picks = @pick(count, is_eligible, already, options)
   (gains, reach) = @measure(picks.map(pick => pick.node), already, options)
@@ -307,6 +312,10 @@ pub fn Network.choose_round(
   })
 
   prove @nodes_of(starters) == picks.map(pick => Int(pick.node))
+  prove every at in 0..picks.size {
+    told_nodes + @nodes_of(starters)[..at] == already + picks.map(pick => Int(pick.node))[..at]
+  }
+
   RoundPlan { starters, reach }
 }
 
@@ -359,6 +368,15 @@ fn Network.mark_eligible(self, eligible: [Text]?) -> List<Bool> {
   var is_eligible = List.filled(@links_into.size, false)
   for node in @find_all(names) { is_eligible[node] = true }
   is_eligible
+}
+
+fn rule_out(edit is_eligible: [Bool], nodes: [Node]) {
+  proved require every node in nodes { node < is_eligible.size }
+  claim every node, is_set in is_eligible {
+    is_set == ((old is_eligible)[node] and not any other in nodes { other == node })
+  }
+
+  for node in nodes { is_eligible[node] = false }
 }
 
 fn Network.pick(
@@ -416,8 +434,17 @@ fn Network.measure(
   samples = options.measuring_samples
   counts = sampling.measure(@links_into, audience, told + starters, samples, options.seed)
   (told_counts, new_counts) = (counts[..told.size], counts[told.size..])
+  spec drawn = @measuring_samples(options)
+  proof parts_add_up(drawn, starters, told)
+  prove (told + starters)[..told.size] == told
+  prove told_counts.sum() == drawn.covered(told)
+  prove new_counts.sum() == drawn.added(starters, told)
+  prove every count in counts { count >= 0 }
+  prove every end in 0..=new_counts.size { 0 <= new_counts[..end].sum() <= new_counts.sum() }
+
   gains = new_counts.map(count => people_for(count, audience.people, options))
   total = reach_for(counts.sum(), audience.people, options)
+  prove @is_reach_of(total, drawn.covered(told + starters), options)
 
   // When one part is empty it's exactly 0, and the other is the whole.
   if told.is_empty() {

@@ -25,9 +25,7 @@ pub type Audience {
   claim @people == @sizes.sum() and @people >= 0 and @spacing > 0
   claim @signposts.size * @spacing >= @people
     or (@signposts.is_empty() and every size in @sizes { size == 1 })
-  claim every at, post in @signposts {
-    post.node < @sizes.size and post.people_before == @sizes[..post.node].sum() <= at * @spacing
-  }
+  claim are_signposts(@signposts, @spacing, @sizes)
 
 pub fn Audience.of(sizes: [NodeSize]) -> Audience {
   proved require sizes.size < 1 << 32
@@ -43,7 +41,13 @@ pub fn Audience.of(sizes: [NodeSize]) -> Audience {
   spacing = people / (sizes.size / nodes_per_signpost + 1) + 1
   var signposts = List<Signpost>(), people_before = 0
   for node, size in sizes {
+    invariant people_before == sizes[..node].sum() and people_before <= signposts.size * spacing
+    invariant are_signposts(signposts, spacing, sizes)
+
     while signposts.size * spacing < people_before + size {
+      invariant people_before <= signposts.size * spacing
+        and are_signposts(signposts, spacing, sizes)
+
       signposts.push(Signpost { node: Node(node), people_before })
     }
 
@@ -71,9 +75,16 @@ pub fn Audience.node_of(self, person: Int) -> Node {
   node
 }
 
-// The claims are written in terms of this definition, which is never compiled.
+// The claims are written in terms of these definitions, which are never compiled.
 
 // Whether a person is one of the node's own, who come after those of all the earlier nodes.
 pub spec fn is_in(person: Int, node: Int, sizes: [NodeSize]) -> Bool {
   0 <= node < sizes.size and sizes[..node].sum() <= person < sizes[..node].sum() + sizes[node]
+}
+
+// Whether each signpost's count is right, and it doesn't point past its person.
+spec fn are_signposts(signposts: [Signpost], spacing: Int, sizes: [NodeSize]) -> Bool {
+  every at, post in signposts {
+    post.node < sizes.size and post.people_before == sizes[..post.node].sum() <= at * spacing
+  }
 }

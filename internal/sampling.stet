@@ -141,9 +141,7 @@ pub fn gather(
   // With no people there are no targets, so no sample holds any node.
   if audience.people == 0 { return List.filled(links_into.size, SampleSet.new()) }
 
-  var is_told = List.filled(links_into.size, false)
-  for node in told { is_told[node] = true }
-
+  is_told = mark(told, links_into.size)
   block_count = sample_count.ceil_div(block_size)
   batches = parallel.filled_by(batch_count, batch => {
     (start, end) = (batch_start(batch, block_count), batch_start(batch + 1, block_count))
@@ -158,6 +156,15 @@ pub fn gather(
   }
 
   samples_of
+}
+
+fn mark(nodes: [Node], node_count: Size) -> List<Bool> {
+  proved require every node in nodes { node < node_count }
+  claim result.size == node_count and are_marks_of(result, nodes)
+
+  var is_marked = List.filled(node_count, false)
+  for node in nodes { is_marked[node] = true }
+  is_marked
 }
 
 // Returns the blocks from `start` up to `end` in order, each with the node that it belongs to.
@@ -204,6 +211,7 @@ fn gather_batch(
       }
 
       redraw(edit walker, links_into, audience, seed, :choosing, u32(first + bit))
+      proof found_is_new(walker.found, drawn, told, is_told, first + bit)
       if not told.is_empty() and walker.found.any(node => is_told[node]) { continue }
       marks.add(walker.found.filter(node => is_eligible[node]), bit)
     }
@@ -234,6 +242,7 @@ pub fn measure(
 
   // A sample that holds several starters only counts once.
   claim result.sum() == drawn.covered(starters)
+  claim every end in 0..=starters.size { result[..end].sum() == drawn.covered(starters[..end]) }
 
   // Each node's place among the starters. The others share a last place.
   var places = List<Size>.filled(links_into.size, starters.size)
@@ -263,6 +272,12 @@ pub fn measure(
   }
 
   proof counts_add_up(totals, drawn, starters, starters.size)
+  prove every end in 0..=starters.size {
+    totals[..end].sum() == drawn.covered(starters[..end])
+  } by {
+    counts_add_up(totals, drawn, starters, end)
+  }
+
   totals
 }
 
@@ -334,6 +349,8 @@ pub spec fn Samples.is_covered(self, sample: Int, nodes: [Int]) -> Bool {
 
 // Whether a sample holds the node, and none of those that are told.
 pub spec fn Samples.holds_new(self, sample: Int, node: Int, told: [Int]) -> Bool {
+  opaque
+
   @holds(sample, node) and not @is_covered(sample, told)
 }
 

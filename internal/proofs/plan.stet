@@ -1,4 +1,5 @@
-// Why the best picks among sets of sample numbers are the best among the samples that were drawn.
+// Why the best picks among sets of sample numbers are the best among the samples that were drawn,
+// and why a round's counts add up.
 
 part of wordofmouth
 
@@ -81,5 +82,21 @@ proof fn picks_are_best(
     } by {
       if is_eligible[node] { gains_agree(node, picks[..at], samples_of, told, drawn) }
     }
+  }
+}
+
+proof fn parts_add_up(drawn: Samples, starters: [Int], told: [Int]) {
+  require drawn.count >= 0
+
+  claim drawn.covered(told + starters) == drawn.covered(told) + drawn.added(starters, told)
+  claim drawn.covered(told) >= 0 and drawn.added(starters, told) >= 0
+  claim drawn.covered(told + starters) <= drawn.count
+  claim if told.is_empty() { drawn.covered(told) == 0 }
+  claim if every node in starters { told.has(node) } { drawn.added(starters, told) == 0 }
+
+  prove every sample in 0..drawn.count {
+    Int(drawn.is_covered(sample, told + starters))
+      == Int(drawn.is_covered(sample, told))
+        + Int(drawn.is_covered(sample, starters) and not drawn.is_covered(sample, told))
   }
 }

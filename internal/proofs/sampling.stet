@@ -58,6 +58,21 @@ proof fn found_is_held(found: [Node], drawn: Samples, sample: Int) {
   }
 }
 
+proof fn found_is_new(found: [Node], drawn: Samples, told: [Int], is_told: [Bool], sample: Int) {
+  require has_targets(drawn.links_into, drawn.audience), 0 <= sample < min(drawn.count, max_samples)
+  require found
+    == nodes_in(drawn.links_into, drawn.audience, drawn.seed, drawn.purpose, u32(sample))
+  require is_told.size == drawn.links_into.size and are_marks_of(is_told, told)
+
+  spec is_dropped = not told.is_empty() and any node in found { is_told[node] }
+  claim every node in 0..drawn.links_into.size {
+    drawn.holds_new(sample, node, told) == (not is_dropped and any other in found { other == node })
+  }
+
+  found_is_held(found, drawn, sample)
+  prove drawn.is_covered(sample, told) == is_dropped
+}
+
 proof fn one_more_block(
   blocks: [(Node, Block)],
   marks: Marks,
