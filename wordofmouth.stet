@@ -293,6 +293,15 @@ pub fn Network.choose_round(
     @is_round_reach(result.reach, @nodes_of(result.starters), told_nodes, options)
   }
 
+  // A starter who only reaches people whom the told nodes reach anyway gets no credit.
+  claim if succeeds {
+    every starter in result.starters {
+      if @measuring_samples(options).adds_nobody(@node_of(starter.name), told_nodes) {
+        starter.gain == 0.0
+      }
+    }
+  }
+
   options.check()
   already = @find_all(told)
   prove told_nodes == already.map(node => Int(node))
@@ -314,6 +323,21 @@ pub fn Network.choose_round(
   prove @nodes_of(starters) == picks.map(pick => Int(pick.node))
   prove every at in 0..picks.size {
     told_nodes + @nodes_of(starters)[..at] == already + picks.map(pick => Int(pick.node))[..at]
+  }
+
+  prove every at, starter in starters {
+    if @measuring_samples(options).adds_nobody(@node_of(starter.name), told_nodes) {
+      starter.gain == 0.0
+    }
+  } by {
+    no_credit(
+      self,
+      starter.gain,
+      @node_of(starter.name),
+      told_nodes,
+      @nodes_of(starters)[..at],
+      options,
+    )
   }
 
   RoundPlan { starters, reach }

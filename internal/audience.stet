@@ -75,6 +75,27 @@ pub fn Audience.node_of(self, person: Int) -> Node {
   node
 }
 
+// Each node has just as many of the people as its size, so one of size 0 has none.
+pub proof fn shares_are_exact(sizes: [NodeSize], node: Int) {
+  require 0 <= node < sizes.size
+
+  claim range_list(0, sizes.sum()).count(person => is_in(person, node, sizes)) == sizes[node]
+
+  spec first = sizes[..node].sum()
+  spec end = first + sizes[node]
+  prove 0 <= first and end <= sizes.sum()
+  prove range_list(0, first).count(person => is_in(person, node, sizes)) == 0
+  prove range_list(first, end).count(person => is_in(person, node, sizes)) == sizes[node]
+  prove range_list(end, sizes.sum()).count(person => is_in(person, node, sizes)) == 0
+}
+
+// Nobody is in two nodes, so `node_of` has only one answer that it can give.
+pub proof fn nobody_is_shared(sizes: [NodeSize], person: Int, node: Int, other: Int) {
+  require is_in(person, node, sizes) and is_in(person, other, sizes)
+
+  claim node == other
+}
+
 // The claims are written in terms of these definitions, which are never compiled.
 
 // Whether a person is one of the node's own, who come after those of all the earlier nodes.

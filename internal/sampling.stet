@@ -369,3 +369,10 @@ pub spec fn Samples.added(self, nodes: [Int], told: [Int]) -> Int {
   range_list(0, @count)
     .count(sample => @is_covered(sample, nodes) and not @is_covered(sample, told))
 }
+
+// Whether each sample that holds the node also holds one that's told.
+pub spec fn Samples.adds_nobody(self, node: Int, told: [Int]) -> Bool {
+  every sample in 0..@count {
+    if @holds(sample, node) { @is_covered(sample, told) }
+  }
+}

@@ -100,3 +100,25 @@ proof fn parts_add_up(drawn: Samples, starters: [Int], told: [Int]) {
         + Int(drawn.is_covered(sample, starters) and not drawn.is_covered(sample, told))
   }
 }
+
+proof fn no_credit(
+  network: Network,
+  gain: F64,
+  node: Int,
+  told: [Int],
+  earlier: [Int],
+  options: Options,
+) {
+  require options.are_valid() and network.is_gain(gain, node, told + earlier, options)
+
+  spec drawn = network.measuring_samples(options)
+  claim if drawn.adds_nobody(node, told) { gain == 0.0 } by {
+    prove every sample in 0..drawn.count {
+      not (drawn.holds(sample, node) and not drawn.is_covered(sample, told + earlier))
+    }
+
+    prove drawn.newly_covered(node, told + earlier) == 0
+    prove 0 <= network.sizes.sum() <= 1 << 62
+    prove F64(0) / F64(options.measuring_samples) == 0.0
+  }
+}
