@@ -1,15 +1,22 @@
 import system { FakeLog, FakeStdout }
 
-test "the demo tells one group in each part of town" {
+test "the demo tells one group in each part of town, and then those whom the news would miss" {
   var stdout = FakeStdout.new()
   code = with Console = edit stdout, Log = FakeLog.new() { main() }
   expect code == 0
   expect stdout.out.utf8_lossy().lines() == [
-    "Of the 15 groups, tell these:",
-    "  Parents' association   +4.85",
-    "  Senior center          +3.23",
-    "  Food bank              +2.26",
-    "On average, the news reaches 10.34 groups (10.29 to 10.38).",
-    "Telling the three with the most links reaches 5.37 groups (5.33 to 5.42).",
+    "Of the 16 groups, tell these:",
+    "  Primary school         +796",
+    "  Senior center          +378",
+    "  Food bank              +238",
+    "On average, the news reaches 1412 people (1408 to 1416).",
+    "Telling the three with the most links reaches 856 people (851 to 862).",
+    "In the second round, tell these:",
+    "  Farmers' market        +122",
+    "  Tenants' union         +41",
+    "The first round reaches 1412 people (1408 to 1416) by itself.",
+    "The second adds 163 people (160 to 166).",
+    "Together they reach 1575 people (1572 to 1577).",
+    "Telling the parents and the scouts instead adds 42 people (41 to 44).",
   ]
 }
