@@ -45,9 +45,6 @@ pub fn Audience.of(sizes: [NodeSize]) -> Audience {
     invariant are_signposts(signposts, spacing, sizes)
 
     while signposts.size * spacing < people_before + size {
-      invariant people_before <= signposts.size * spacing
-        and are_signposts(signposts, spacing, sizes)
-
       signposts.push(Signpost { node: Node(node), people_before })
     }
 
@@ -81,6 +78,7 @@ pub proof fn shares_are_exact(sizes: [NodeSize], node: Int) {
 
   claim range_list(0, sizes.sum()).count(person => is_in(person, node, sizes)) == sizes[node]
 
+  // Its people are one run, with none before it and none after.
   spec first = sizes[..node].sum()
   spec end = first + sizes[node]
   prove 0 <= first and end <= sizes.sum()

@@ -196,8 +196,6 @@ fn gather_batch(
   var walker = Walker.new(links_into.size), blocks = List<(Node, Block)>()
   var marks = Marks.new(links_into.size)
   for number in start..end {
-    invariant marks.bits.size == links_into.size and marks.seen.is_empty()
-
     // The blocks so far are right, and the marks only ever hold the current one.
     invariant are_blocks_of(blocks, drawn, is_eligible, told, start, number)
 

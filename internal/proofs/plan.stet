@@ -94,6 +94,7 @@ proof fn parts_add_up(drawn: Samples, starters: [Int], told: [Int]) {
   claim if told.is_empty() { drawn.covered(told) == 0 }
   claim if every node in starters { told.has(node) } { drawn.added(starters, told) == 0 }
 
+  // A covered sample counts for the told nodes or for the starters, and never for both.
   prove every sample in 0..drawn.count {
     Int(drawn.is_covered(sample, told + starters))
       == Int(drawn.is_covered(sample, told))

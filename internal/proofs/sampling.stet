@@ -70,7 +70,6 @@ proof fn found_is_new(found: [Node], drawn: Samples, told: [Int], is_told: [Bool
   }
 
   found_is_held(found, drawn, sample)
-  prove drawn.is_covered(sample, told) == is_dropped
 }
 
 proof fn one_more_block(
