@@ -15,7 +15,7 @@ fn random_network(node_count: Size, chance: F64) -> Network {
   network
 }
 
-fn run(node_count: Size, chance: F64, starter_count: Size, samples: Int) {
+fn run(node_count: Size, chance: F64, starter_count: Size, samples: Int, has_round: Bool = false) {
   start = Clock.monotonic()
   var network = random_network(node_count, chance)
   built = Clock.monotonic()
@@ -25,7 +25,7 @@ fn run(node_count: Size, chance: F64, starter_count: Size, samples: Int) {
 
   Console.print("{node_count} nodes: {plan.reach}")
   for starter in plan.starters { Console.print("  {starter}") }
-  run_round(edit network, starter_count, options)
+  if has_round { run_round(edit network, starter_count, options) }
 }
 
 // Gives the nodes uneven sizes, and tells one in 200. This should take about as long as before.
@@ -44,6 +44,6 @@ fn run_round(edit network: Network, starter_count: Size, options: Options) {
 
 fn main() {
   // In the first network news dies out, so samples are small. In the second it catches on.
-  run(1_000_000, 0.08, 1000, 1_000_000)
+  run(1_000_000, 0.08, 1000, 1_000_000, has_round: true)
   run(2000, 0.3, 50, 100_000)
 }

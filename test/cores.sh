@@ -9,4 +9,4 @@ stet build bench/main.stet -o "$work/bench"
 STET_CORES=1 "$work/bench" > "$work/one"
 STET_CORES=4 "$work/bench" > "$work/four"
 cmp "$work/one" "$work/four"
-test "$(grep -c Starter "$work/one")" -eq 2100
+test "$(grep -c Starter "$work/one")" -eq 2050
