@@ -1,5 +1,5 @@
 # wordofmouth
-Chooses whom to tell first, so that news travels far. You give it a network, the chance that each link passes something on, and a number of starters. It returns the starters, the gain from each, and their total reach with an error range.
+Chooses whom to tell first, so that news travels far. You give it a network, the number of people in each node, the chance that each link passes something on, and a number of starters. It returns the starters, the gain from each, and the people that they reach, with an error range. If you say whom you've told already, it counts the people who will hear and otherwise wouldn't.
 
 Add the package with `stet add DIR local/wordofmouth`, where DIR is this folder.
 
@@ -12,16 +12,26 @@ fn main() {
   town.add_link("School", "Swim team", 0.5)
   town.add_link("Scouts", "Swim team", 0.5)
   town.add_link("Choir", "Garden club", 0.6)
+  sizes = [("School", 400), ("Scouts", 50), ("Swim team", 40), ("Choir", 30), ("Garden club", 20)]
+  for (name, people) in sizes { town.set_size(name, people) }
 
-  plan = town.choose_starters(2)
-  for starter in plan.starters { Console.print("{starter.name} adds {starter.gain.to_fixed(1)}") }
-  Console.print("They reach {plan.reach.low.to_fixed(2)} to {plan.reach.high.to_fixed(2)} groups")
+  first = town.choose_starters(1)
+  for starter in first.starters { Console.print("{starter.name} adds {starter.gain.to_fixed(0)}") }
+
+  // The second round allows for whom the first has told.
+  second = town.choose_round(2, told: first.starters.map(starter => starter.name))
+  for starter in second.starters { Console.print("{starter.name} adds {starter.gain.to_fixed(0)}") }
+  added = second.reach.added
+  Console.print("The second round adds {added.low.to_fixed(0)} to {added.high.to_fixed(0)} people")
+  Console.print("Both rounds reach about {second.reach.total.estimate.to_fixed(0)}")
 }
 ```
 ```text
-School adds 2.5
-Choir adds 1.6
-They reach 4.09 to 4.12 groups
+School adds 469
+Choir adds 41
+Swim team adds 12
+The second round adds 52 to 54 people
+Both rounds reach about 522
 ```
 demo/main.stet is a longer example. Build it with `stet build demo/main.stet -o tmp/demo`.
 
@@ -29,11 +39,19 @@ demo/main.stet is a longer example. Build it with `stet build demo/main.stet -o 
 |-|-|
 | `add_link(from, to, chance)` | Adds a one-way link, and either node if it's new. The chance is from 0 to 1. |
 | `add_node(name)` | Adds a node that may have no links. |
+| `set_size(name, size)` | Sets the number of people who hear when the node does, from 0 to 1,000,000,000. It's 1 until set. |
+| `size_of(name)` | Returns that number. |
 | `names()` | Lists the nodes, in the order that they were added. |
 | `choose_starters(count, eligible, options)` | Returns a `Plan`. Pass `eligible: ["Choir", "Scouts"]` to choose among just those. Only `count` is needed. |
 | `estimate_reach(starters, options)` | Returns the `Reach` of starters that you picked, to compare with a plan's. |
+| `choose_round(count, told, eligible, options)` | Chooses starters when the `told` nodes are told anyway. Returns a `RoundPlan`, which has the starters and their `RoundReach`. |
+| `estimate_round(starters, told, options)` | Returns the `RoundReach` of starters that you picked. One that's already told is as if left out. |
 
-A call fails with a `Problem` for an unknown name, a number that's out of range, or more starters than eligible nodes. To change an option, import `Options` too, and write `town.choose_starters(2, options: Options { seed: 7 })`.
+Told nodes hear for certain, and pass the news on as starters do. They're never chosen, and don't count as eligible. A `RoundReach` has three figures, each a `Reach` with its own error range: `told` is what the told nodes reach alone, `added` is what the starters add, and `total` is both. The first two estimates add up to the third, and the starters' gains to the second.
+
+Every figure counts people, by adding up the sizes of the nodes that hear. So **someone who's in two groups counts twice**. A node of size 0, such as a newspaper, still passes news on and can be a starter.
+
+A call fails with a `Problem` for an unknown name, a number that's out of range, or more starters than eligible nodes. A size that's out of range has a type of its own, `BadSize`. To change an option, import `Options` too, and write `town.choose_starters(2, options: Options { seed: 7 })`.
 
 | In `Options` | Default | What it sets |
 |-|-|-|
@@ -43,12 +61,12 @@ A call fails with a `Problem` for an unknown name, a number that's out of range,
 | `seed` | 0 | Which samples are drawn. The same input and seed give the same answer. |
 
 ## How it works
-A *sample* is a random target, and everyone whose news would have reached it. It's found by following links backward from the target, and trying each one once. A node that's in many samples reaches many targets, so each starter is the eligible node that covers the most samples that the earlier starters don't. A tie goes to the node that was added first. This greedy choice is good, but it isn't always the best possible set.
+A *sample* is a random target, and everyone whose news would have reached it. The target is the node of a random person, so it's drawn exactly in proportion to size. The sample is found by following links backward from the target, and trying each one once. A node that's in many samples reaches many targets, so each starter is the eligible node that covers the most samples that the told nodes and the earlier starters don't. A tie goes to the node that was added first. This greedy choice is good, but it isn't always the best possible set.
 
-Those samples flatter the starters that they chose, so the gains and the reach are measured on fresh ones. The reach is the number of nodes that hear the news *on average*, including the starters. Its range is a Clopper-Pearson interval, and only allows for the luck of sampling. It doesn't allow for wrong chances, or say how much one telling differs from the next.
+Those samples flatter the starters that they chose, so the gains and the reach are measured on fresh ones. The reach is the number of people who hear the news *on average*, including the starters' own. Estimates aren't adjusted, so **one can fall below the starters' own sizes**, most of all when they're a tiny part of the audience. Each range is a Clopper-Pearson interval, and only allows for the luck of sampling. It doesn't allow for wrong chances, or say how much one telling differs from the next.
 
 ## Large networks
-Sampling uses all cores. If a starter's `newly_covered` is only a few dozen, luck had a large part in choosing it, so raise `choosing_samples`. Time and memory grow with the number of samples and their size, so where news reaches much of a large network, lower both sample counts. Samples are only kept for eligible nodes, so a short `eligible` list saves most of the memory, though not the time. Nothing limits the memory that's used, unless you make the call inside `tasks.isolated` with `limits`.
+Sampling uses all cores. If a starter's `newly_covered` is only a few dozen, luck had a large part in choosing it, so raise `choosing_samples`. That's likelier in a later round, since samples that hold a told node are of no use in choosing. Time and memory grow with the number of samples and their size, so where news reaches much of a large network, lower both sample counts. Samples are only kept for eligible nodes, so a short `eligible` list saves most of the memory, though not the time. Nothing limits the memory that's used, unless you make the call inside `tasks.isolated` with `limits`.
 
 These random networks have ten links for each node, like those in bench/main.stet. The times are for choosing and measuring on four cores, with every node eligible. With 20 eligible nodes, the last takes 0.05 GB.
 
@@ -59,20 +77,25 @@ These random networks have ten links for each node, like those in bench/main.ste
 | 100,000 | 59% | 50 | 10,000 | 12 s | 0.5 GB |
 | 100,000 | 59% | 50 | 100,000 | 102 s | 3.5 GB |
 
+With uneven sizes and 5,000 nodes told, the first takes about a tenth longer. Sizes cost a few milliseconds a call for a million nodes, and up to about 20 ns a sample on four cores, which only shows where there are hardly any links.
+
 ## What's proved
 - **The network.** `add_link` adds just the link that you gave, in that direction and with that chance, and keeps all the others. A new name goes at the end of `names()`. A link that's refused changes nothing.
-- **The starters.** A plan has just as many as you asked for, all different, and all from your `eligible` list. In the plan's order, each covers the most still-uncovered choosing samples of any eligible node that's left, and `newly_covered` is that number. A tie goes to the node that was added first.
-- **The figures.** A starter's gain is the share of the measuring samples that hold it and no earlier starter, times the number of nodes. The estimate, from a plan or from `estimate_reach`, is the same for the samples that hold any starter. The range is worked out from that count and your confidence, by a formula that's only tested.
+- **Sizes.** A new node's size is 1. `set_size` changes just that node's size, or nothing if it's refused, and `size_of` returns it. Adding a node or a link keeps every size.
+- **The starters.** A plan has just as many as you asked for, all different, all from your `eligible` list, and none already told. In the plan's order, each covers the most still-uncovered choosing samples of any eligible node that's left, and `newly_covered` is that number. A sample that holds a told node is covered from the start. A tie goes to the node that was added first.
+- **The figures.** A starter's gain is the share of the measuring samples that hold it, and no told node or earlier starter, times the number of people. So it's 0 if a told node is in every one of its samples. Each estimate is the same for the samples that hold a told node (`told`), a starter and no told node (`added`), or either (`total`, and a plain `Reach`). Its range is worked out from that count and your confidence, by a formula that's only tested. With nobody told, `told` is exactly 0, range included. So is `added` with no starters but told ones, and so is every figure if every size is 0.
+- **Targets.** A sample draws a number below the number of people, and its target is that person's node. Each node has exactly as many of those numbers as its size, so a node of size 0 is never a target. That each number is as likely as any other is up to Stet's `random`, and is only tested here.
 - **Fresh samples.** Each sample has a random stream of its own, and draws its target from it. So no measuring sample shares a stream with a choosing sample.
 - **One sample.** It tries no link twice. Given how those tries came out, it holds just the nodes that would have reached its target. How a try is decided is only tested.
-- **Refusals.** A call is refused exactly when a chance, an option or a count is out of range, a name is unknown, or too few nodes are eligible. The `Problem` names something that really is wrong.
-- **No crashes.** No input makes a call panic or run forever. That assumes that memory doesn't run out, and says nothing about how long a call takes. About 30 checks of indexes and ranges are still compiled in, but are proved never to fail.
+- **Refusals.** A call is refused exactly when a chance, a size, an option or a count is out of range, a name is unknown, or too few nodes are eligible. The failure names something that really is wrong.
+- **No crashes.** No input makes a call panic or run forever. That assumes that memory doesn't run out, and says nothing about how long a call takes. About 40 checks of indexes and ranges are still compiled in, but are proved never to fail.
 
-The proofs take Stet's own libraries as given, including that a parallel loop gives a plain loop's result. `stet add` proves the claims again, which takes about 15 seconds the first time.
+The proofs take Stet's own libraries as given, including that a parallel loop gives a plain loop's result. `stet add` proves the claims again, which takes about 40 seconds the first time.
 
 ## What's only tested
-- That a try is a single draw from its sample's stream, that targets and tries have the right odds, and that different streams behave independently. Gains and reach are compared with exact answers for small networks, and whole plans with a plain version that draws its own samples.
-- That the range holds the truth as often as it says, and lies around the estimate.
-- That the gains add up to the estimate, apart from rounding. The counts behind them are proved to.
+- That a try is a single draw from its sample's stream, that targets and tries have the right odds, and that different streams behave independently. Gains and figures are compared with exact answers for small networks, and whole plans and rounds with a plain version that draws its own samples.
+- That each range holds the truth as often as it says, and lies around the estimate.
+- That the gains add up to what the starters add, and `told` and `added` to `total`, apart from rounding. The counts behind them are proved to.
 - That the number of cores doesn't change the answer.
-- The wording of each `Problem`.
+- That a program written before there were sizes and told nodes still compiles, and gets the same answers. old_program/ is one.
+- The wording of each `Problem`, and of `BadSize`.
