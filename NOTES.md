@@ -1,14 +1,15 @@
 # Notes
 
 ## Open questions
-None.
+- **Should a plan for a goal stop by the very total that it reports?** It doesn't, since that would break rules 5 and 6: a plan would tend to end on a lucky total, and a 95% range could hold only 93.5% of the time. A third set of samples decides when to stop. So in a close call, the reported total can be a little below the goal, or a round with fewer starters can report enough.
+- **Is the goal met when a plan stopped for it, but the total's estimate then comes out a little below?** Today it is, unless the total's whole range is below the goal. Going by the estimate alone, about half of the plans in a large network would be "not met" with most of their limit unused.
 
 ## Rules that must always hold
 1. Each starter covers the most still-uncovered samples of any eligible node that's left. A tie goes to the node that was added first.
-2. I get as many starters as I asked for, or a refusal. Nobody is chosen twice, and nobody that I ruled out is chosen.
+2. If I ask for a number of starters, I get that many, or a refusal. Nobody is chosen twice, and nobody that I ruled out is chosen.
 3. A link is tried at most once per sample.
 4. A sample holds just the nodes that would have reached its target.
-5. The gains and the reach that I'm told come from samples that played no part in choosing the starters.
+5. The gains and the reach that I'm told come from samples that played no part in choosing the starters, or how many there are.
 6. Each error range holds its true figure at least as often as its confidence says.
 7. The same nodes and links in the same order, with the same sizes, told nodes, options and seed, give me the same answer on any number of cores.
 8. A request that can be met is never refused, and a refusal names something that really is wrong.
@@ -17,6 +18,8 @@ None.
 11. I'm never sent to a node that's already told, and no starter gets credit for people whom the told nodes would have reached anyway.
 12. Every person is as likely a target as any other, so a node of size 0 never is one.
 13. A program that was written before there were sizes and told nodes still compiles, and gets the same answers for each seed. A new case in `Problem`, or a new field in a public record, would break it.
+14. A plan for a goal has just the starters, gains and figures that I'd get by asking for a round with that many starters.
+15. A plan for a goal never has more starters than my limit, or one that covers no new sample.
 
 ## Other rules
 - Names are compared exactly, so "Choir" and "choir" are two nodes.
@@ -28,8 +31,11 @@ None.
 - A name that's repeated in a list of starters, eligible nodes or told nodes counts once. An empty `eligible` list allows nobody.
 - A told node doesn't count toward the number eligible, even if it's listed as eligible.
 - A starter of my own that's already told is as if left out.
-- Once every sample is covered, the remaining starters are the earliest eligible nodes that are left.
+- When I ask for a number of starters and every sample is covered, the remaining starters are the earliest eligible nodes that are left.
 - With nobody told, the told figure is exactly 0, range included. With no starters, so is the added one, even in an empty network.
-- If every size is 0, every figure is exactly 0, and the starters are the earliest eligible nodes, each covering no samples.
+- If every size is 0, every figure is exactly 0. A round's starters are then the earliest eligible nodes, each covering no samples, and a plan for a goal has none.
 - Adding the same links in another order draws other samples, as another seed would, and so does changing a size. Close rivals may then change places.
 - Each sample count is from 1 to 2^32. Estimating refuses a bad `choosing_samples` too, though it draws none.
+- A plan for a goal stops as soon as the told nodes and its starters come to the goal on the stopping samples, or at my limit, or when no eligible node that's left covers a new choosing sample. It takes at most about twice as long as a round with that many starters.
+- A goal is met if the total's estimate comes to it, or if the stopping samples and the top of the total's range both do. A goal of 0 is always met, and one above the number of people never is.
+- A negative goal or limit is refused, and so is an unknown name or a bad option, even if no starter is needed. Falling short never is.
