@@ -31,7 +31,43 @@ pub fn choose(
     every i in 0..j { result[i].node != result[j].node }
   }
 
-  var covered = Covered.new(sample_count), waiting = Heap<Pick>(), picks = List<Pick>()
+  var chooser = Chooser.new(samples_of, sample_count, is_eligible)
+  for done in 0..count {
+    invariant chooser.picks.size == done
+
+    if chooser.pick_next() is none { break }
+  }
+
+  chooser.picks
+}
+
+// The picks so far, and the eligible nodes that are left.
+type Chooser {
+  samples_of: [SampleSet],
+  is_eligible: [Bool],
+  covered: Covered,
+  waiting: Heap<Pick>,
+  picks: List<Pick>,
+}
+  claim @is_eligible.size == @samples_of.size
+  claim every samples in @samples_of { samples.ends_by(@covered.capacity() / block_size) }
+  claim @picks.size + @waiting.size == @is_eligible.count(is_set => is_set)
+  claim covers(@covered, @samples_of, @covered.capacity(), @picks)
+  claim is_queue(@waiting.items(), @samples_of, @covered.capacity(), @is_eligible, @picks)
+  claim every at, pick in @picks {
+    is_best(pick, @samples_of, @covered.capacity(), @is_eligible, @picks[..at])
+  }
+
+fn Chooser.new(samples_of: [SampleSet], sample_count: Size, is_eligible: [Bool]) -> Chooser {
+  proved require is_eligible.size == samples_of.size, samples_of.size <= 1 << 32
+  proved require every samples in samples_of { samples.ends_by(sample_count.ceil_div(block_size)) }
+
+  spec end = sample_count.round_up(block_size)
+  claim identical(result.samples_of, samples_of) and result.is_eligible == is_eligible
+  claim result.covered.capacity() == end and result.picks.is_empty()
+
+  covered = Covered.new(sample_count)
+  var waiting = Heap<Pick>()
   for node, samples in samples_of {
     invariant waiting.size == is_eligible[..node].count(is_set => is_set)
     invariant is_heap(waiting.items(), is_better)
@@ -51,45 +87,46 @@ pub fn choose(
     }
   }
 
-  for done in 0..count {
-    invariant picks.size == done
-    invariant picks.size + waiting.size == is_eligible.count(is_set => is_set)
-    invariant covers(covered, samples_of, end, picks)
-    invariant every at, pick in picks { is_best(pick, samples_of, end, is_eligible, picks[..at]) }
-    invariant is_queue(waiting.items(), samples_of, end, is_eligible, picks)
+  Chooser { samples_of, is_eligible, covered, waiting, picks: [] }
+}
 
-    // A count in the heap may be out of date, but it can only be too high. So only the best one
-    // needs counting again: if it's still right, it beats all the others. At worst they're all
-    // corrected.
-    spec size = waiting.size
-    for corrected in 0..waiting.size {
-      invariant waiting.size == size
-      invariant is_queue(waiting.items(), samples_of, end, is_eligible, picks)
-      invariant waiting.items()
-          .count(entry => entry.newly_covered != gain(entry.node, samples_of, end, picks))
-        <= size - corrected
+// Adds the best node that's left to the picks, and returns it.
+fn Chooser.pick_next(edit self) -> Pick? {
+  spec end = (old @covered).capacity()
+  claim identical(@samples_of, old @samples_of) and @is_eligible == old @is_eligible
+  claim @covered.capacity() == end
+  claim (result is none) == ((old @waiting).size == 0)
+  claim @picks == if result is some(pick) { old @picks + [pick] } else { old @picks }
 
-      first = waiting.peek() else break
-      newly_covered = covered.count_new(samples_of[first.node])
-      proof counts_agree(covered, first.node, samples_of, end, picks)
-      if newly_covered == first.newly_covered { break }
-      waiting.replace_first(Pick { node: first.node, newly_covered }, is_better)
-    }
+  // A count in the heap may be out of date, but it can only be too high. So only the best one needs
+  // counting again: if it's still right, it beats all the others. At worst they're all corrected.
+  spec size = @waiting.size
+  for corrected in 0..@waiting.size {
+    invariant @waiting.size == size
+    invariant is_queue(@waiting.items(), @samples_of, end, @is_eligible, @picks)
+    invariant @waiting.items()
+        .count(entry => entry.newly_covered != gain(entry.node, @samples_of, end, @picks))
+      <= size - corrected
 
-    spec queue = waiting.items()
-    prove if queue.size > 0 {
-      queue[0].newly_covered == gain(queue[0].node, samples_of, end, picks)
-    }
-
-    best = waiting.pop(is_better) else break
-    prove best.newly_covered == gain(best.node, samples_of, end, picks)
-    proof first_is_best(best, queue, samples_of, end, is_eligible, picks)
-    proof gains_only_fall(samples_of, end, picks, best)
-    covered.add_all(samples_of[best.node])
-    picks.push(best)
+    first = @waiting.peek() else break
+    newly_covered = @covered.count_new(@samples_of[first.node])
+    proof counts_agree(@covered, first.node, @samples_of, end, @picks)
+    if newly_covered == first.newly_covered { break }
+    @waiting.replace_first(Pick { node: first.node, newly_covered }, is_better)
   }
 
-  picks
+  spec queue = @waiting.items()
+  prove if queue.size > 0 {
+    queue[0].newly_covered == gain(queue[0].node, @samples_of, end, @picks)
+  }
+
+  best = try @waiting.pop(is_better)
+  prove best.newly_covered == gain(best.node, @samples_of, end, @picks)
+  proof first_is_best(best, queue, @samples_of, end, @is_eligible, @picks)
+  proof gains_only_fall(@samples_of, end, @picks, best)
+  @covered.add_all(@samples_of[best.node])
+  @picks.push(best)
+  best
 }
 
 fn is_better(a: Pick, b: Pick) -> Bool {
