@@ -427,7 +427,8 @@ fn Network.pick(
   if count == 0 { return [] }
   samples = options.choosing_samples
   audience = Audience.of(@sizes)
-  samples_of = sampling.gather(@links_into, audience, is_eligible, told, samples, options.seed)
+  samples_of =
+    sampling.gather(@links_into, audience, is_eligible, told, samples, options.seed, :choosing)
   picks = greedy.choose(samples_of, samples, is_eligible, count)
   proof picks_are_best(picks, samples_of, is_eligible, told, drawn)
   picks
@@ -456,7 +457,8 @@ fn Network.measure(
 
   // The told nodes go first, so a sample that holds one counts for no starter.
   samples = options.measuring_samples
-  counts = sampling.measure(@links_into, audience, told + starters, samples, options.seed)
+  counts =
+    sampling.measure(@links_into, audience, told + starters, samples, options.seed, :measuring)
   (told_counts, new_counts) = (counts[..told.size], counts[told.size..])
   spec drawn = @measuring_samples(options)
   proof parts_add_up(drawn, starters, told)

@@ -16,11 +16,18 @@ pub type SampleCount = Int where 1 <= it <= max_samples
 // The work is split into this many batches, which each set up their own scratch space.
 const batch_count = 64
 
-pub type Purpose = choosing | measuring
+// The stopping samples decide when a plan has come to its goal.
+pub type Purpose = choosing | measuring | stopping
 
 // Each sample has a random stream of its own. So samples for different purposes are independent,
 // and it doesn't matter which core draws which.
-fn stream_index(purpose: Purpose, sample: u32) -> Int { 2 * Int(sample) + Int(purpose) }
+fn stream_index(purpose: Purpose, sample: u32) -> Int {
+  match purpose {
+    :choosing => 2 * Int(sample)
+    :measuring => 2 * Int(sample) + 1
+    :stopping => 2 * (max_samples + Int(sample))
+  }
+}
 
 pub proof fn streams_differ(purpose: Purpose, sample: u32, other_purpose: Purpose, other: u32) {
   require purpose != other_purpose or sample != other
@@ -115,8 +122,8 @@ fn batch_start(batch: Size, item_count: SampleCount) -> Size {
   item_count * batch / batch_count
 }
 
-// Draws the choosing samples, and returns those that hold each eligible node. A sample that holds a
-// told node is covered from the start, so it's left out.
+// Draws one purpose's samples, and returns those that hold each eligible node. A sample that holds
+// a told node is covered from the start, so it's left out.
 pub fn gather(
   links_into: [List<Link>],
   audience: Audience,
@@ -124,11 +131,12 @@ pub fn gather(
   told: [Node],
   sample_count: SampleCount,
   seed: Int,
+  purpose: Purpose,
 ) -> List<SampleSet> {
   proved require audience.sizes.size == links_into.size and is_network(links_into)
   proved require is_eligible.size == links_into.size, every node in told { node < links_into.size }
 
-  spec drawn = Samples { links_into, audience, seed, purpose: :choosing, count: sample_count }
+  spec drawn = Samples { links_into, audience, seed, purpose, count: sample_count }
   claim result.size == links_into.size
   claim every node, samples in result {
     every sample: Int {
@@ -145,7 +153,9 @@ pub fn gather(
   block_count = sample_count.ceil_div(block_size)
   batches = parallel.filled_by(batch_count, batch => {
     (start, end) = (batch_start(batch, block_count), batch_start(batch + 1, block_count))
-    gather_batch(links_into, audience, is_eligible, told, is_told, sample_count, start, end, seed)
+    gather_batch(
+      links_into, audience, is_eligible, told, is_told, sample_count, start, end, seed, purpose,
+    )
   })
 
   var samples_of = List.filled(links_into.size, SampleSet.new())
@@ -178,20 +188,21 @@ fn gather_batch(
   start: Size,
   end: Size,
   seed: Int,
+  purpose: Purpose,
 ) -> List<(Node, Block)> {
   proved require has_targets(links_into, audience),
     start <= end <= sample_count.ceil_div(block_size)
   proved require is_eligible.size == links_into.size
   proved require is_told.size == links_into.size and are_marks_of(is_told, told)
 
-  spec drawn = Samples { links_into, audience, seed, purpose: :choosing, count: sample_count }
+  spec drawn = Samples { links_into, audience, seed, purpose, count: sample_count }
   claim are_blocks_of(result, drawn, is_eligible, told, start, end)
 
   // These blocks are most of a plan's memory, so none is kept for a node that can't be chosen.
   claim every (node, _) in result { node < is_eligible.size and is_eligible[node] }
 
-  // Choosing only uses the even streams, and measuring only the odd ones.
-  claim before random.stream(_, index) { index % 2 == 0 }
+  // Choosing and stopping only use the even streams, and measuring only the odd ones.
+  claim before random.stream(_, index) { index % 2 == Int(purpose == :measuring) }
 
   var walker = Walker.new(links_into.size), blocks = List<(Node, Block)>()
   var marks = Marks.new(links_into.size)
@@ -208,7 +219,7 @@ fn gather_batch(
         }
       }
 
-      redraw(edit walker, links_into, audience, seed, :choosing, u32(first + bit))
+      redraw(edit walker, links_into, audience, seed, purpose, u32(first + bit))
       proof found_is_new(walker.found, drawn, told, is_told, first + bit)
       if not told.is_empty() and walker.found.any(node => is_told[node]) { continue }
       marks.add(walker.found.filter(node => is_eligible[node]), bit)
@@ -221,18 +232,19 @@ fn gather_batch(
   blocks
 }
 
-// Draws the measuring samples. For each starter, returns how many hold it and no earlier starter.
+// Draws one purpose's samples. For each starter, returns how many hold it and no earlier starter.
 pub fn measure(
   links_into: [List<Link>],
   audience: Audience,
   starters: [Node],
   sample_count: SampleCount,
   seed: Int,
+  purpose: Purpose,
 ) -> List<Int> {
   proved require has_targets(links_into, audience),
     every node in starters { node < links_into.size }
 
-  spec drawn = Samples { links_into, audience, seed, purpose: :measuring, count: sample_count }
+  spec drawn = Samples { links_into, audience, seed, purpose, count: sample_count }
   claim result.size == starters.size
   claim every place, count in result {
     count == drawn.newly_covered(starters[place], starters[..place])
@@ -256,7 +268,7 @@ pub fn measure(
 
   batches = parallel.filled_by(batch_count, batch => {
     (start, end) = (batch_start(batch, sample_count), batch_start(batch + 1, sample_count))
-    measure_batch(links_into, audience, starters, places, sample_count, start, end, seed)
+    measure_batch(links_into, audience, starters, places, sample_count, start, end, seed, purpose)
   })
 
   var totals = List.filled(starters.size, 0)
@@ -289,19 +301,20 @@ fn measure_batch(
   start: Size,
   end: Size,
   seed: Int,
+  purpose: Purpose,
 ) -> List<Int> {
   proved require has_targets(links_into, audience), start <= end <= sample_count
   proved require places.size == links_into.size and are_places_of(places, starters)
 
-  spec drawn = Samples { links_into, audience, seed, purpose: :measuring, count: sample_count }
+  spec drawn = Samples { links_into, audience, seed, purpose, count: sample_count }
   claim are_counts_of(result, drawn, starters, start, end)
-  claim before random.stream(_, index) { index % 2 == 1 }
+  claim before random.stream(_, index) { index % 2 == Int(purpose == :measuring) }
 
   var walker = Walker.new(links_into.size), counts = List.filled(starters.size, 0)
   for sample in start..end {
     invariant are_counts_of(counts, drawn, starters, start, sample)
 
-    redraw(edit walker, links_into, audience, seed, :measuring, u32(sample))
+    redraw(edit walker, links_into, audience, seed, purpose, u32(sample))
     var first = starters.size
     for node in walker.found { first = min(first, places[node]) }
     proof found_is_held(walker.found, drawn, sample)

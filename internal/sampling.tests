@@ -25,7 +25,7 @@ fn plain_samples(
   List.filled_by(count, sample => nodes_in(links_into, audience, seed, purpose, u32(sample)))
 }
 
-test "an eligible node gets just the choosing samples with it and no told node, and others none" (
+test "an eligible node gets just the samples with it and no told node, and others none" (
   pairs: List<(Few, Few)>,
   is_eligible: [Bool; 5],
   some_told: List<Few>,
@@ -35,27 +35,29 @@ test "an eligible node gets just the choosing samples with it and no told node, 
   links_into = links_of(pairs)
   audience = Audience.of(sizes)
   told = each(List<Node>(), some_told.map(node => Node(node)))
+  purpose = each(Purpose.choosing, Purpose.stopping)
   var expected = List.filled(5, List<u8>())
-  for number, sample in plain_samples(links_into, audience, seed, :choosing, count) {
+  for number, sample in plain_samples(links_into, audience, seed, purpose, count) {
     if told.any(node => sample.has(node)) { continue }
     for node in sample {
       if is_eligible[node] { expected[node].push(u8(number)) }
     }
   }
 
-  expect gather(links_into, audience, is_eligible, told, count, seed)
+  expect gather(links_into, audience, is_eligible, told, count, seed, purpose)
     == expected.map(samples => set_of(samples))
 }
 
 test "batches of several blocks lose no samples" {
   // With no links, each sample holds one node.
   count = each(2047, 2048, 2049, 10_001)
-  sets = gather(links_of([]), Audience.of(sizes), [true; 5], [], count, 0)
+  sets = gather(links_of([]), Audience.of(sizes), [true; 5], [], count, 0, :choosing)
   expect sets.sum(samples => Covered.new(count).count_new(samples)) == count
-  expect measure(links_of([]), Audience.of(sizes), [0, 1, 2, 3, 4], count, 0).sum() == count
+  expect measure(links_of([]), Audience.of(sizes), [0, 1, 2, 3, 4], count, 0, :measuring).sum()
+    == count
 }
 
-test "a measuring sample counts once, for its earliest starter" (
+test "a sample counts once, for its earliest starter" (
   pairs: List<(Few, Few)>,
   starters: List<Few>,
   count: FewSamples,
@@ -63,19 +65,24 @@ test "a measuring sample counts once, for its earliest starter" (
 ) {
   links_into = links_of(pairs)
   audience = Audience.of(sizes)
+  purpose = each(Purpose.measuring, Purpose.stopping)
   var expected = List.filled(starters.size, 0)
-  for sample in plain_samples(links_into, audience, seed, :measuring, count) {
+  for sample in plain_samples(links_into, audience, seed, purpose, count) {
     if starters.find_where(node => sample.has(node)) is some(place) { expected[place] += 1 }
   }
 
-  expect measure(links_into, audience, starters.map(node => Node(node)), count, seed) == expected
+  expect measure(links_into, audience, starters.map(node => Node(node)), count, seed, purpose)
+    == expected
 }
 
-test "choosing and measuring share no samples" {
+test "choosing, measuring and stopping share no samples" {
   // With no links, a sample is just its target, and a repeat is unlikely among so many nodes.
   links_into = List.filled(20_000, List<Link>())
   ones = List<NodeSize>.filled(20_000, 1)
   audience = Audience.of(ones)
   choosing = Set.of(plain_samples(links_into, audience, 0, :choosing, 20))
-  expect not choosing.has_any(Set.of(plain_samples(links_into, audience, 0, :measuring, 20)))
+  measuring = Set.of(plain_samples(links_into, audience, 0, :measuring, 20))
+  stopping = Set.of(plain_samples(links_into, audience, 0, :stopping, 20))
+  expect not choosing.has_any(measuring)
+  expect not stopping.has_any(choosing) and not stopping.has_any(measuring)
 }
