@@ -41,6 +41,40 @@ pub fn choose(
   chooser.picks
 }
 
+// A second set of samples, which has no say in the order of the picks, and how many of them the
+// picks need to cover.
+pub data Quota { samples_of: [SampleSet], sample_count: Size, needed: Int }
+
+// Returns the first of `choose`'s picks, and whether they fill the quota. It stops as soon as they
+// do, or at the limit, or when no node that's left covers a new sample.
+pub fn choose_until(
+  samples_of: [SampleSet],
+  sample_count: Size,
+  is_eligible: [Bool],
+  limit: Size,
+  quota: Quota,
+) -> (List<Pick>, Bool) {
+  proved require is_eligible.size == samples_of.size, samples_of.size <= 1 << 32
+  proved require every samples in samples_of { samples.ends_by(sample_count.ceil_div(block_size)) }
+  proved require quota.samples_of.size == samples_of.size
+  proved require every samples in quota.samples_of {
+    samples.ends_by(quota.sample_count.ceil_div(block_size))
+  }
+
+  var chooser = Chooser.new(samples_of, sample_count, is_eligible), picks = List<Pick>()
+  var counted = Covered.new(quota.sample_count), hits = 0
+  for _ in 0..limit {
+    if hits >= quota.needed { break }
+    best = chooser.pick_next() else break
+    if best.newly_covered == 0 { break }
+    hits += counted.count_new(quota.samples_of[best.node])
+    counted.add_all(quota.samples_of[best.node])
+    picks.push(best)
+  }
+
+  (picks, hits >= quota.needed)
+}
+
 // The picks so far, and the eligible nodes that are left.
 type Chooser {
   samples_of: [SampleSet],

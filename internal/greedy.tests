@@ -56,3 +56,41 @@ test "a node that falls into a tie loses it to an earlier node" {
   picks = picks_from(candidates, 9).map(pick => (Int(pick.node), pick.newly_covered))
   expect picks == [(2, 4), (0, 1), (1, 1), (4, 0)]
 }
+
+// Each candidate comes with its samples in the quota.
+fn picks_until(rivals: [(Candidate, List<u8>)], limit: Size, needed: Int) -> (List<Pick>, Bool) {
+  samples_of = rivals.map(rival => set_of(rival.0.samples))
+  counted_of = rivals.map(rival => set_of(rival.1))
+  quota = Quota { samples_of: counted_of, sample_count: 256, needed }
+  choose_until(samples_of, 256, rivals.map(rival => rival.0.is_eligible), limit, quota)
+}
+
+test "the picks for a quota are the fewest of the plain version's that fill it" (
+  rivals: List<(Candidate, List<u8>)>,
+  limit: u8,
+  needed: i8,
+) {
+  var expected = List<Pick>(), counted = Set<u8>()
+  for pick in plain_picks(rivals.map(rival => rival.0), limit) {
+    if counted.size >= needed or pick.newly_covered == 0 { break }
+    counted.extend(rivals[pick.node].1)
+    expected.push(pick)
+  }
+
+  expect picks_until(rivals, limit, needed) == (expected, counted.size >= needed)
+}
+
+test "a quota counts a sample once, and is never filled by a pick that covers nothing new" {
+  rivals: List<(Candidate, List<u8>)> = [
+    (Candidate { samples: [1, 2] }, [7]),
+    (Candidate { samples: [3] }, [7, 8]),
+    (Candidate { samples: [1] }, [9, 10, 11]),
+  ]
+
+  (first, second) = (Pick { node: 0, newly_covered: 2 }, Pick { node: 1, newly_covered: 1 })
+  expect picks_until(rivals, 3, 0) == ([], true)
+  expect picks_until(rivals, 3, 1) == ([first], true)
+  expect picks_until(rivals, 1, 2) == ([first], false)
+  expect picks_until(rivals, 2, 2) == ([first, second], true)
+  expect picks_until(rivals, 3, 3) == ([first, second], false)
+}
