@@ -305,21 +305,14 @@ pub fn Network.choose_round(
   options.check()
   already = @find_all(told)
   prove told_nodes == already.map(node => Int(node))
-  var is_eligible = @mark_eligible(eligible)
-  rule_out(edit is_eligible, already)
+  is_eligible = @mark_candidates(eligible, already)
   prove every node in 0..@numbers.size {
     (any other in already { other == node }) == told.has(@numbers.key_at(node))
   }
 
   prove is_eligible == @names().map(name => is_allowed(name, eligible) and not told.has(name))
   picks = @pick(count, is_eligible, already, options)
-  (gains, reach) = @measure(picks.map(pick => pick.node), already, options)
-  starters = List.filled_by(picks.size, at => Starter {
-    name: @numbers.key_at(picks[at].node),
-    gain: gains[at],
-    newly_covered: picks[at].newly_covered,
-  })
-
+  RoundPlan { starters, reach } = @plan_of(picks, already, options)
   prove @nodes_of(starters) == picks.map(pick => Int(pick.node))
   prove every at in 0..picks.size {
     told_nodes + @nodes_of(starters)[..at] == already + picks.map(pick => Int(pick.node))[..at]
@@ -378,6 +371,24 @@ pub fn Network.estimate_round(
   reach
 }
 
+// Marks the nodes that can be chosen, which are those that are eligible and not told.
+fn Network.mark_candidates(self, eligible: [Text]?, told: [Node]) -> List<Bool> {
+  proved require every node in told { node < @numbers.size }
+  claim succeeds == @has_all(eligible else [])
+  claim if fails problem { @lacks_name(problem, eligible else []) }
+  claim if succeeds { result.size == @numbers.size }
+  claim if succeeds {
+    every node, is_set in result {
+      is_set
+        == (is_allowed(@numbers.key_at(node), eligible) and not any other in told { other == node })
+    }
+  }
+
+  var is_eligible = @mark_eligible(eligible)
+  rule_out(edit is_eligible, told)
+  is_eligible
+}
+
 fn Network.mark_eligible(self, eligible: [Text]?) -> List<Bool> {
   claim succeeds == @has_all(eligible else [])
   claim if fails problem { @lacks_name(problem, eligible else []) }
@@ -432,6 +443,22 @@ fn Network.pick(
   picks = greedy.choose(samples_of, samples, is_eligible, count)
   proof picks_are_best(picks, samples_of, is_eligible, told, drawn)
   picks
+}
+
+// Names the picks, and measures them.
+fn Network.plan_of(self, picks: [greedy.Pick], told: [Node], options: Options) -> RoundPlan {
+  proved require every pick in picks { pick.node < @numbers.size }
+  proved require every node in told { node < @numbers.size }
+  proved require options.are_valid()
+
+  (gains, reach) = @measure(picks.map(pick => pick.node), told, options)
+  starters = List.filled_by(picks.size, at => Starter {
+    name: @numbers.key_at(picks[at].node),
+    gain: gains[at],
+    newly_covered: picks[at].newly_covered,
+  })
+
+  RoundPlan { starters, reach }
 }
 
 // Returns what each starter adds to the told nodes and the starters before it, and the figures for
