@@ -56,6 +56,15 @@ pub data RoundReach {
 // The starters are in the order that they were chosen, and their gains add up to `reach.added`.
 pub data RoundPlan { starters: List<Starter>, reach: RoundReach }
 
+// The starters and the figures are those of a round with that many starters.
+pub data GoalPlan {
+  starters: List<Starter>,
+  reach: RoundReach,
+  // Whether the total's estimate comes to the goal. Other samples decide when to stop, so it can
+  // come out a little short by luck. If they came to the goal, the top of the range only has to.
+  is_met: Bool,
+}
+
 pub type Problem =
   | bad_chance(F64)
   | bad_confidence(F64)
@@ -83,6 +92,18 @@ pub data BadSize { size: Int }
 BadSize is Shown {
   fn text(self) -> Text {
     "a node's size has to be from 0 to 1,000,000,000, and {@size} isn't"
+  }
+}
+
+// These aren't cases of Problem either.
+pub type BadGoal = negative_goal(Int) | negative_limit(Int)
+
+BadGoal is Shown {
+  fn text(self) -> Text {
+    match self {
+      :negative_goal(goal) => "the goal can't be negative, and {goal} is"
+      :negative_limit(limit) => "the limit on starters can't be negative, and {limit} is"
+    }
   }
 }
 
@@ -336,6 +357,30 @@ pub fn Network.choose_round(
   RoundPlan { starters, reach }
 }
 
+// Chooses starters as for a round, until they and the `told` nodes reach `goal` people. It also
+// stops at `limit` starters, or when no eligible node that's left covers a new sample.
+pub fn Network.choose_for_goal(
+  self,
+  goal: Int,
+  limit: Int,
+  told: [Text] = [],
+  eligible: [Text]? = none,
+  options: Options = Options {},
+) -> GoalPlan fails Problem | BadGoal {
+  if goal < 0 { fail BadGoal.negative_goal(goal) }
+  if limit < 0 { fail BadGoal.negative_limit(limit) }
+  options.check()
+  already = @find_all(told)
+  is_eligible = @mark_candidates(eligible, already)
+  (picks, is_enough) = @pick_for_goal(goal, limit, is_eligible, already, options)
+  RoundPlan { starters, reach } = @plan_of(picks, already, options)
+
+  // Beyond 2^53, a goal above the number of people could round down to it.
+  is_met = (reach.total.estimate >= F64(goal) or (is_enough and reach.total.high >= F64(goal)))
+    and goal <= @sizes.sum(size => Int(size))
+  GoalPlan { starters, reach, is_met }
+}
+
 // Estimates the reach of starters that you've picked yourself. Naming one twice changes nothing.
 pub fn Network.estimate_reach(self, starters: [Text], options: Options = Options {}) -> Reach
     fails Problem {
@@ -443,6 +488,53 @@ fn Network.pick(
   picks = greedy.choose(samples_of, samples, is_eligible, count)
   proof picks_are_best(picks, samples_of, is_eligible, told, drawn)
   picks
+}
+
+// Returns the picks, and whether they and the told nodes come to the goal on the stopping samples.
+// The choosing samples would flatter the picks, and stop too soon. Stopping by the measuring
+// samples would favor lucky totals, whose ranges would then miss too often.
+fn Network.pick_for_goal(
+  self,
+  goal: Int,
+  limit: Int,
+  is_eligible: [Bool],
+  told: [Node],
+  options: Options,
+) -> (List<greedy.Pick>, Bool) {
+  proved require is_eligible.size == @numbers.size and options.are_valid()
+  proved require every node in told { node < @numbers.size }
+  proved require goal >= 0 and limit >= 0
+
+  if goal == 0 { return ([], true) }
+  audience = Audience.of(@sizes)
+  if audience.people == 0 { return ([], false) }
+
+  // The stopping samples are counted once for the told nodes, and gathered once. With no more of
+  // them than of either other kind, that takes no longer than the rest of the plan.
+  Options { choosing_samples, measuring_samples, seed, .. } = options
+  stopping_samples = min(choosing_samples, measuring_samples)
+  var needed = hits_for(goal, audience.people, stopping_samples)
+  if not told.is_empty() {
+    needed -= sampling.measure(@links_into, audience, told, stopping_samples, seed, :stopping).sum()
+  }
+
+  most = min(limit, is_eligible.count(is_set => is_set))
+  if needed <= 0 or most == 0 { return ([], needed <= 0) }
+  samples_of =
+    sampling.gather(@links_into, audience, is_eligible, told, choosing_samples, seed, :choosing)
+  counted_of =
+    sampling.gather(@links_into, audience, is_eligible, told, stopping_samples, seed, :stopping)
+  quota = greedy.Quota { samples_of: counted_of, sample_count: stopping_samples, needed }
+  greedy.choose_until(samples_of, choosing_samples, is_eligible, most, quota)
+}
+
+// Returns the fewest samples whose share of the people comes to the goal. It's more than there are
+// if the goal is above the number of people.
+fn hits_for(goal: Int, people: Int, samples: SampleCount) -> Int {
+  proved require goal >= 0 and people > 0
+
+  if goal > people { return samples + 1 }
+  Int(samples).mul_div(goal, people, :ceiling) else never
 }
 
 // Names the picks, and measures them.

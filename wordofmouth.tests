@@ -398,6 +398,92 @@ test "a round with no starters still says what the told nodes reach, even if tha
   expect plan.reach.told.estimate == 480.0 and plan.reach.total == plan.reach.told
 }
 
+fn outcome(plan: GoalPlan) -> (Text, Bool) {
+  (plan.starters.map(starter => starter.name).join(" "), plan.is_met)
+}
+
+test "a plan stops as soon as it comes to its goal" {
+  one = school_town().choose_for_goal(300, limit: 3)
+  expect outcome(one) == ("School", true) and is_about(one.reach.total.estimate, 440.0, 480.0)
+  two = school_town().choose_for_goal(455, limit: 3)
+  expect outcome(two) == ("School Choir", true)
+  expect is_about(two.reach.total.estimate, 470.0, 480.0)
+}
+
+test "a goal can be everyone, and one above that isn't met" {
+  plan = school_town().choose_for_goal(480, limit: 3)
+  expect outcome(plan) == ("School Choir Scouts", true) and plan.reach.total.estimate == 480.0
+  expect school_town().choose_for_goal(481, limit: 10) == GoalPlan { ..plan, is_met: false }
+  expect school_town().choose_for_goal(Int.max_value(), limit: Int.max_value())
+    == GoalPlan { ..plan, is_met: false }
+}
+
+test "a plan stops at its limit" {
+  expect outcome(school_town().choose_for_goal(478, limit: 2)) == ("School Choir", false)
+  expect outcome(school_town().choose_for_goal(1, limit: 0)) == ("", false)
+  expect outcome(school_town().choose_for_goal(455, limit: 2)) == ("School Choir", true)
+}
+
+test "the people whom the told nodes reach count toward the goal" {
+  enough = school_town().choose_for_goal(400, limit: each(2, 0), told: ["School"])
+  expect outcome(enough) == ("", true) and enough.reach.added == zero
+  expect is_about(enough.reach.told.estimate, 440.0, 480.0)
+  expect enough.reach.total == enough.reach.told
+
+  more = school_town().choose_for_goal(455, limit: 2, told: ["School"])
+  expect outcome(more) == ("Choir", true) and is_about(more.reach.added.estimate, 30.0, 480.0)
+}
+
+test "a plan falls short when the eligible nodes run out" {
+  plan = school_town().choose_for_goal(200, limit: 5, eligible: ["Choir", "Scouts"])
+  expect outcome(plan) == ("Scouts Choir", false)
+  expect is_about(plan.starters[0].gain, 50.0, 480.0)
+  expect is_about(plan.starters[1].gain, 30.0, 480.0)
+  expect outcome(school_town().choose_for_goal(200, limit: 5, eligible: [])) == ("", false)
+}
+
+test "a plan for a goal has no starter that covers nothing new" {
+  var network = sure_network([("A", "B C")])
+  plan = network.choose_for_goal(4, limit: 3)
+  expect outcome(plan) == ("A", false) and plan.reach.total.estimate == 3.0
+  expect outcome(network.choose_for_goal(4, limit: 3, told: ["A"])) == ("", false)
+
+  for name in network.names() { network.set_size(name, 0) }
+  expect outcome(network.choose_for_goal(1, limit: 3)) == ("", false)
+}
+
+test "a goal of 0 is met with no starters, even in an empty network" {
+  expect each(Network.new(), empty_town(), school_town()).choose_for_goal(0, limit: 5) == GoalPlan {
+    starters: [],
+    reach: RoundReach { told: zero, added: zero, total: zero },
+    is_met: true,
+  }
+}
+
+test "a goal can be more people than 32 bits can count" {
+  plan = ten_billion().choose_for_goal(6_500_000_000, limit: 10)
+  expect plan.starters.size == 7 and plan.is_met
+}
+
+test "a bad goal, limit, name or option is refused, even if no starter is needed" {
+  town = school_town()
+  expect town.choose_for_goal(-1, limit: 3) fails :negative_goal(-1)
+  expect town.choose_for_goal(each(0, 300), limit: -1) fails :negative_limit(-1)
+  expect town.choose_for_goal(0, limit: 3, told: ["Shcool"]) fails :unknown_node("Shcool")
+  expect town.choose_for_goal(0, limit: 3, eligible: ["Shcool"]) fails :unknown_node("Shcool")
+  options = Options { choosing_samples: 0 }
+  expect town.choose_for_goal(0, limit: 0, options: options) fails :bad_sample_count(0)
+}
+
+test "a goal's share of the samples is rounded up, and is exact however large the counts are" {
+  expect hits_for(1, 3, 100) == 34 and hits_for(29, 100, 100) == 29
+  (people, samples) = (1 << 61, 1 << 32)
+  expect hits_for(1, people, samples) == 1
+  expect hits_for(people / 2 + 1, people, samples) == samples / 2 + 1
+  expect hits_for(people, people, samples) == samples
+  expect hits_for(people + 1, people, samples) == samples + 1
+}
+
 type Few = Int where 0 <= it < 5
 type Tenths = Int where 0 <= it <= 10
 
@@ -665,3 +751,5 @@ test message {
 }
 
 expect "{BadSize { size: -1 }}" == "a node's size has to be from 0 to 1,000,000,000, and -1 isn't"
+expect "{BadGoal.negative_goal(-1)}" == "the goal can't be negative, and -1 is"
+expect "{BadGoal.negative_limit(-2)}" == "the limit on starters can't be negative, and -2 is"
