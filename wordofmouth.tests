@@ -721,6 +721,115 @@ test "so is a round whose batches have several blocks" {
     == plain_round(tangle, network, network.names(), ["b"], 3, options)
 }
 
+// Tries a round with one more starter at a time. The stopping samples have the even streams from
+// 2^33.
+fn plain_goal_plan(
+  arrows: [Arrow],
+  network: Network,
+  eligible: [Text],
+  told: [Text],
+  goal: Int,
+  limit: Int,
+  options: Options,
+) -> GoalPlan {
+  people = people_in(network)
+  all = min(options.choosing_samples, options.measuring_samples)
+  stopping = plain_samples(arrows, people, options.seed, 1 << 33, all)
+  left = eligible.count(name => not told.has(name))
+  var round = plain_round(arrows, network, eligible, told, 0, options)
+  loop {
+    names = told + names_in_round(round)
+    hits = stopping.count(sample => names.any(name => sample.has(name)))
+    is_enough = hits * people.size >= goal * all
+    count = round.starters.size
+    if not is_enough and count < limit and count < left {
+      next = plain_round(arrows, network, eligible, told, count + 1, options)
+      if next.starters[count].newly_covered > 0 {
+        round = next
+        continue
+      }
+    }
+
+    figure = if is_enough { round.reach.total.high } else { round.reach.total.estimate }
+    return GoalPlan { starters: round.starters, reach: round.reach, is_met: figure >= F64(goal) }
+  }
+}
+
+type SmallGoal = Int where 0 <= it <= 21
+type SmallLimit = Int where 0 <= it <= 6
+
+test "a plan for a goal is just what the plain version gives, and is a round of that size" (
+  links: List<(Few, Few, Tenths)>,
+  sizes: [Few; 5],
+  ruled_out: FewNodes,
+  first_round: FewNodes,
+  goal: SmallGoal,
+  limit: SmallLimit,
+  choosing_samples: FewSamples,
+  measuring_samples: FewSamples,
+  seed: Int,
+) {
+  arrows = arrows_of(links)
+  network = network_of(arrows, sizes_of(sizes))
+  eligible = network.names().filter(name => not ruled_out.any(n => "{n}" == name))
+  told = first_round.map(n => "{n}")
+  options = Options { choosing_samples, measuring_samples, seed }
+  plan = network.choose_for_goal(goal, limit, told, eligible, options)
+  expect plan == plain_goal_plan(arrows, network, eligible, told, goal, limit, options)
+  expect network.choose_round(plan.starters.size, told, eligible, options)
+    == RoundPlan { starters: plan.starters, reach: plan.reach }
+  expect plan.starters.size <= limit and plan.starters.all(starter => starter.newly_covered > 0)
+}
+
+test "so is the plan for each goal in one network, close calls included" {
+  network = network_of(tangle, Map.of_pairs([("a", 0), ("c", 30), ("e", 7), ("f", 12)]))
+  told: List<Text> = each("", "b").words().map(word => Text(word))
+  limit = each(1, 6)
+  options = Options {
+    choosing_samples: 90,
+    measuring_samples: 70,
+    confidence: 0.5,
+    seed: each(0..4),
+  }
+
+  for goal in 0..=52 {
+    expect network.choose_for_goal(goal, limit, told, options: options)
+      == plain_goal_plan(tangle, network, network.names(), told, goal, limit, options)
+  }
+}
+
+test "the starters' luck in the choosing samples doesn't stop a plan early" {
+  // Nodes with no links reach just themselves, so it takes 100. On the samples that chose them,
+  // about 30 would seem to be enough.
+  var network = Network.new()
+  for n in 0..1000 { network.add_node("{n}") }
+  var starters = 0, met = 0
+  for seed in 0..50 {
+    options = Options { choosing_samples: 1000, measuring_samples: 1000, seed }
+    plan = network.choose_for_goal(100, limit: 1000, options: options)
+    starters += plan.starters.size
+    if plan.is_met { met += 1 }
+  }
+
+  // The average is good to about 1.4. The whole range is below the goal about one time in 12.
+  expect 94 * 50 <= starters <= 106 * 50 and met >= 40
+}
+
+test "stopping at a goal doesn't make the total's range miss more often than it may" {
+  // The goal is just above what the told node reaches. A plan that stopped by its own total would
+  // keep each lucky one, and measure again after the others. Its range would miss 55% of the time.
+  network = network_of([], Map.of_pairs([("told", 10), ("next", 90), ("rest", 100)]))
+  var misses = 0
+  for seed in 0..2000 {
+    options = Options { choosing_samples: 200, measuring_samples: 200, confidence: 0.5, seed }
+    plan = network.choose_for_goal(13, 1, ["told"], ["next"], options)
+    truth = if plan.starters.is_empty() { 10.0 } else { 100.0 }
+    if not plan.reach.total.low <= truth <= plan.reach.total.high { misses += 1 }
+  }
+
+  expect misses <= 1000
+}
+
 test "no starters are a plan too, even in an empty network" {
   plan = each(Network.new(), network_of(tangle)).choose_starters(0)
   expect plan == Plan { starters: [], reach: Reach { estimate: 0.0, low: 0.0, high: 0.0 } }
