@@ -6,7 +6,7 @@ pub module
 must not panic
 must terminate
 
-part internal/proofs/plan
+part internal/proofs/goal, internal/proofs/plan
 
 import ./internal/audience { Audience, NodeSize }
 import ./internal/cascade { Link, Node, is_network }
@@ -367,13 +367,88 @@ pub fn Network.choose_for_goal(
   eligible: [Text]? = none,
   options: Options = Options {},
 ) -> GoalPlan fails Problem | BadGoal {
+  spec listed = eligible else []
+  spec told_nodes = @nodes_named(told)
+
+  // Falling short is never a refusal, and the reason that's given for one is true.
+  claim succeeds
+    == (goal >= 0 and limit >= 0 and options.are_valid() and @has_all(listed) and @has_all(told))
+  claim if fails failure {
+    match failure {
+      BadGoal(:negative_goal(asked)) => asked == goal and goal < 0
+      BadGoal(:negative_limit(asked)) => asked == limit and limit < 0
+      Problem(problem) =>
+        options.has_problem(problem) or @lacks_name(problem, listed) or @lacks_name(problem, told)
+    }
+  }
+
+  // A round with that many starters isn't refused, and is just the same. So all that's claimed of
+  // a round holds here too.
+  claim if succeeds {
+    result.starters.size
+      <= @names().count(name => is_allowed(name, eligible) and not told.has(name))
+  }
+
+  claim if succeeds and @choose_round(result.starters.size, told, eligible, options) returns round {
+    identical(round, RoundPlan { starters: result.starters, reach: result.reach })
+  }
+
+  // I never pay for more visits than I can afford, or for one that covers no new sample.
+  claim if succeeds { result.starters.size <= limit }
+  claim if succeeds {
+    every starter in result.starters { starter.newly_covered > 0 }
+  }
+
+  // It stops as soon as it comes to the goal, and before that only if it has to.
+  claim if succeeds {
+    every at in 0..result.starters.size {
+      not @comes_to(goal, told_nodes + @nodes_of(result.starters)[..at], options)
+    }
+  }
+
+  claim if succeeds {
+    chosen = told_nodes + @nodes_of(result.starters)
+    @comes_to(goal, chosen, options)
+      or result.starters.size == limit
+      or every rival in 0..@numbers.size {
+        if is_allowed(@numbers.key_at(rival), eligible) {
+          @choosing_samples(options).newly_covered(rival, chosen) == 0
+        }
+      }
+  }
+
+  claim if succeeds and goal <= @sizes.sum() {
+    is_enough = @comes_to(goal, told_nodes + @nodes_of(result.starters), options)
+    total = result.reach.total
+    result.is_met == (total.estimate >= F64(goal) or (is_enough and total.high >= F64(goal)))
+  }
+
+  // I'm never promised more people than there are, or sent anywhere for a goal of 0.
+  claim if succeeds and goal > @sizes.sum() { not result.is_met }
+  claim if succeeds and goal == 0 { result.starters.is_empty() and result.is_met }
+
   if goal < 0 { fail BadGoal.negative_goal(goal) }
   if limit < 0 { fail BadGoal.negative_limit(limit) }
   options.check()
   already = @find_all(told)
   is_eligible = @mark_candidates(eligible, already)
+  prove told_nodes == already.map(node => Int(node))
+  prove every node in 0..@numbers.size {
+    (any other in already { other == node }) == told.has(@numbers.key_at(node))
+  }
+
+  prove is_eligible == @names().map(name => is_allowed(name, eligible) and not told.has(name))
   (picks, is_enough) = @pick_for_goal(goal, limit, is_eligible, already, options)
   RoundPlan { starters, reach } = @plan_of(picks, already, options)
+  prove @nodes_of(starters) == picks.map(pick => Int(pick.node))
+  prove every at in 0..picks.size {
+    told_nodes + @nodes_of(starters)[..at] == already + picks.map(pick => Int(pick.node))[..at]
+  }
+
+  prove told_nodes + @nodes_of(starters) == already + picks.map(pick => Int(pick.node))
+  prove are_in_turn(self, starters, told_nodes, eligible, options)
+  proof is_the_round(self, RoundPlan { starters, reach }, told, eligible, options)
+  proof never_negative(self, reach.total, told_nodes + @nodes_of(starters), options)
 
   // Beyond 2^53, a goal above the number of people could round down to it.
   is_met = (reach.total.estimate >= F64(goal) or (is_enough and reach.total.high >= F64(goal)))
@@ -505,6 +580,29 @@ fn Network.pick_for_goal(
   proved require every node in told { node < @numbers.size }
   proved require goal >= 0 and limit >= 0
 
+  spec drawn = @choosing_samples(options)
+  claim result.0.size <= min(limit, is_eligible.count(is_set => is_set))
+  claim every j in 0..result.0.size {
+    every i in 0..j { result.0[i].node != result.0[j].node }
+  }
+
+  claim every pick in result.0 {
+    pick.node < is_eligible.size and is_eligible[pick.node] and pick.newly_covered > 0
+  }
+
+  claim every at, pick in result.0 {
+    is_best_pick(pick, told + result.0.map(each => Int(each.node))[..at], is_eligible, drawn)
+  }
+
+  claim every at in 0..result.0.size {
+    not @comes_to(goal, told + result.0.map(each => Int(each.node))[..at], options)
+  }
+
+  claim result.1 == @comes_to(goal, told + result.0.map(each => Int(each.node)), options)
+  claim result.1
+    or result.0.size == limit
+    or is_nothing_left(told + result.0.map(each => Int(each.node)), is_eligible, drawn)
+
   if goal == 0 { return ([], true) }
   audience = Audience.of(@sizes)
   if audience.people == 0 { return ([], false) }
@@ -515,23 +613,42 @@ fn Network.pick_for_goal(
   stopping_samples = min(choosing_samples, measuring_samples)
   var needed = hits_for(goal, audience.people, stopping_samples)
   if not told.is_empty() {
-    needed -= sampling.measure(@links_into, audience, told, stopping_samples, seed, :stopping).sum()
+    counts = sampling.measure(@links_into, audience, told, stopping_samples, seed, :stopping)
+    prove every end in 0..=counts.size { 0 <= counts[..end].sum() <= stopping_samples }
+    needed -= counts.sum()
   }
 
-  most = min(limit, is_eligible.count(is_set => is_set))
-  if needed <= 0 or most == 0 { return ([], needed <= 0) }
+  spec stopping = @stopping_samples(options)
+  proof parts_add_up(stopping, [], told)
+  prove needed + stopping.covered(told) == hits_for(goal, audience.people, stopping_samples)
+  prove (needed <= 0) == @comes_to(goal, told, options)
+  if needed <= 0 or limit == 0 or not is_eligible.has(true) { return ([], needed <= 0) }
   samples_of =
     sampling.gather(@links_into, audience, is_eligible, told, choosing_samples, seed, :choosing)
   counted_of =
     sampling.gather(@links_into, audience, is_eligible, told, stopping_samples, seed, :stopping)
   quota = greedy.Quota { samples_of: counted_of, sample_count: stopping_samples, needed }
-  greedy.choose_until(samples_of, choosing_samples, is_eligible, most, quota)
+  (picks, is_enough) = greedy.choose_until(samples_of, choosing_samples, is_eligible, limit, quota)
+  proof picks_are_best(picks, samples_of, is_eligible, told, drawn)
+  proof nothing_is_left(picks, samples_of, is_eligible, told, drawn)
+  prove every pick in picks { is_set_of(pick.node, counted_of, told, stopping) }
+  proof quota_is_goal(self, goal, picks, quota, told, options)
+  prove every at in 0..picks.size {
+    not @comes_to(goal, told + picks.map(each => Int(each.node))[..at], options)
+  } by {
+    quota_is_goal(self, goal, picks[..at], quota, told, options)
+    prove picks[..at].map(each => Int(each.node)) == picks.map(each => Int(each.node))[..at]
+  }
+
+  (picks, is_enough)
 }
 
 // Returns the fewest samples whose share of the people comes to the goal. It's more than there are
 // if the goal is above the number of people.
 fn hits_for(goal: Int, people: Int, samples: SampleCount) -> Int {
   proved require goal >= 0 and people > 0
+  claim 0 <= result <= samples + 1
+  claim every hits in 0..=samples { (hits >= result) == (hits * people >= goal * samples) }
 
   if goal > people { return samples + 1 }
   Int(samples).mul_div(goal, people, :ceiling) else never
@@ -542,6 +659,16 @@ fn Network.plan_of(self, picks: [greedy.Pick], told: [Node], options: Options) -
   proved require every pick in picks { pick.node < @numbers.size }
   proved require every node in told { node < @numbers.size }
   proved require options.are_valid()
+
+  spec nodes = picks.map(pick => Int(pick.node))
+  claim result.starters.size == picks.size and @nodes_of(result.starters) == nodes
+  claim every at, starter in result.starters {
+    starter.name == @numbers.key_at(picks[at].node)
+      and starter.newly_covered == picks[at].newly_covered
+      and @is_gain(starter.gain, picks[at].node, told + nodes[..at], options)
+  }
+
+  claim @is_round_reach(result.reach, nodes, told, options)
 
   (gains, reach) = @measure(picks.map(pick => pick.node), told, options)
   starters = List.filled_by(picks.size, at => Starter {
@@ -755,6 +882,23 @@ spec fn Network.measuring_samples(self, options: Options) -> Samples {
     purpose: :measuring,
     count: options.measuring_samples,
   }
+}
+
+spec fn Network.stopping_samples(self, options: Options) -> Samples {
+  Samples {
+    links_into: @links_into,
+    audience: Audience.of(@sizes),
+    seed: options.seed,
+    purpose: :stopping,
+    count: min(options.choosing_samples, options.measuring_samples),
+  }
+}
+
+// Whether the nodes' share of the stopping samples is at least the goal's share of the people.
+spec fn Network.comes_to(self, goal: Int, nodes: [Int], options: Options) -> Bool {
+  if goal == 0 or @sizes.sum() == 0 { return goal == 0 }
+  drawn = @stopping_samples(options)
+  drawn.covered(nodes) * @sizes.sum() >= goal * drawn.count
 }
 
 // The same share of the people as these hits are of the measuring samples.

@@ -33,7 +33,8 @@ pub fn choose(
 
   var chooser = Chooser.new(samples_of, sample_count, is_eligible)
   for done in 0..count {
-    invariant chooser.picks.size == done
+    invariant chooser.picks.size == done and chooser.covered.capacity() == end
+    invariant identical(chooser.samples_of, samples_of) and chooser.is_eligible == is_eligible
 
     if chooser.pick_next() is none { break }
   }
@@ -51,22 +52,43 @@ pub fn choose_until(
   samples_of: [SampleSet],
   sample_count: Size,
   is_eligible: [Bool],
-  limit: Size,
+  limit: Int,
   quota: Quota,
 ) -> (List<Pick>, Bool) {
   proved require is_eligible.size == samples_of.size, samples_of.size <= 1 << 32
   proved require every samples in samples_of { samples.ends_by(sample_count.ceil_div(block_size)) }
-  proved require quota.samples_of.size == samples_of.size
+  proved require limit >= 0, quota.samples_of.size == samples_of.size
   proved require every samples in quota.samples_of {
     samples.ends_by(quota.sample_count.ceil_div(block_size))
   }
 
+  spec end = sample_count.round_up(block_size)
+  claim terminates
+  claim every at, pick in result.0 { is_best(pick, samples_of, end, is_eligible, result.0[..at]) }
+  claim result.0.size <= min(limit, is_eligible.count(is_set => is_set))
+  claim every pick in result.0 { pick.newly_covered > 0 }
+
+  // It stops no later than it has to, and no sooner.
+  claim every at in 0..result.0.size { quota.hits(result.0[..at]) < quota.needed }
+  claim result.1 == (quota.hits(result.0) >= quota.needed)
+  claim result.1 or result.0.size == limit or is_exhausted(samples_of, end, is_eligible, result.0)
+
   var chooser = Chooser.new(samples_of, sample_count, is_eligible), picks = List<Pick>()
   var counted = Covered.new(quota.sample_count), hits = 0
-  for _ in 0..limit {
+  spec quota_end = quota.sample_count.round_up(block_size)
+  for done in 0..limit {
+    invariant picks.size == done and picks == chooser.picks
+    invariant identical(chooser.samples_of, samples_of) and chooser.is_eligible == is_eligible
+    invariant chooser.covered.capacity() == end
+    invariant every pick in picks { pick.newly_covered > 0 }
+    invariant covers(counted, quota.samples_of, quota_end, picks) and hits == quota.hits(picks)
+    invariant every at in 0..picks.size { quota.hits(picks[..at]) < quota.needed }
+
     if hits >= quota.needed { break }
     best = chooser.pick_next() else break
     if best.newly_covered == 0 { break }
+    proof counts_agree(counted, best.node, quota.samples_of, quota_end, picks)
+    proof hits_add_up(quota, picks, best)
     hits += counted.count_new(quota.samples_of[best.node])
     counted.add_all(quota.samples_of[best.node])
     picks.push(best)
@@ -185,6 +207,24 @@ pub spec fn is_best(
           or (gain(rival, samples_of, end, earlier) == pick.newly_covered and rival >= pick.node)
       }
     }
+}
+
+// Whether no eligible node covers a new sample.
+pub spec fn is_exhausted(
+  samples_of: [SampleSet],
+  end: Int,
+  is_eligible: [Bool],
+  picks: [Pick],
+) -> Bool {
+  every node in 0..samples_of.size {
+    if node < is_eligible.size and is_eligible[node] { gain(node, samples_of, end, picks) == 0 }
+  }
+}
+
+// The number of the quota's samples that the picks cover.
+pub spec fn Quota.hits(self, picks: [Pick]) -> Int {
+  range_list(0, @sample_count.round_up(block_size))
+    .count(sample => is_covered(sample, @samples_of, picks))
 }
 
 // Whether a node is eligible and hasn't been picked.

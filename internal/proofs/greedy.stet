@@ -1,4 +1,4 @@
-// Why a count in the heap is never too low.
+// Why a count in the heap is never too low, and why a quota's counts add up.
 
 part of greedy
 
@@ -58,4 +58,18 @@ proof fn first_is_best(
   require first.newly_covered == gain(first.node, samples_of, end, picks)
 
   claim is_best(first, samples_of, end, is_eligible, picks)
+}
+
+proof fn hits_add_up(quota: Quota, picks: [Pick], next: Pick) {
+  spec end = quota.sample_count.round_up(block_size)
+  claim quota.hits(picks + [next])
+    == quota.hits(picks) + gain(next.node, quota.samples_of, end, picks)
+
+  prove every sample in 0..end {
+    Int(is_covered(sample, quota.samples_of, picks + [next]))
+      == Int(is_covered(sample, quota.samples_of, picks)) + Int(
+        holds(sample, next.node, quota.samples_of)
+          and not is_covered(sample, quota.samples_of, picks)
+      )
+  }
 }

@@ -1,0 +1,222 @@
+// Why a plan for a goal stops where it should, and is the same as a round.
+
+part of wordofmouth
+
+spec fn is_nothing_left(chosen: [Int], is_eligible: [Bool], drawn: Samples) -> Bool {
+  every rival in 0..is_eligible.size {
+    if is_eligible[rival] { drawn.newly_covered(rival, chosen) == 0 }
+  }
+}
+
+// Whether each starter is the right one to follow the told nodes and the starters before it.
+spec fn are_in_turn(
+  network: Network,
+  starters: [Starter],
+  told: [Int],
+  eligible: [Text]?,
+  options: Options,
+) -> Bool {
+  every at, starter in starters {
+    is_next(network, starter, told + network.nodes_of(starters)[..at], eligible, options)
+  }
+}
+
+spec fn is_next(
+  network: Network,
+  starter: Starter,
+  earlier: [Int],
+  eligible: [Text]?,
+  options: Options,
+) -> Bool {
+  node = network.node_of(starter.name)
+  is_allowed(starter.name, eligible)
+    and not earlier.has(node)
+    and network.is_best(starter, earlier, eligible, network.choosing_samples(options))
+    and network.is_gain(starter.gain, node, earlier, options)
+}
+
+// Ties are always settled the same way, so only one starter can be next.
+proof fn only_one_is_next(
+  network: Network,
+  a: Starter,
+  b: Starter,
+  earlier: [Int],
+  eligible: [Text]?,
+  options: Options,
+) {
+  require is_next(network, a, earlier, eligible, options)
+  require is_next(network, b, earlier, eligible, options)
+
+  claim identical(a, b)
+
+  prove network.numbers.key_at(network.node_of(a.name)) == a.name
+  prove network.numbers.key_at(network.node_of(b.name)) == b.name
+  prove network.node_of(a.name) == network.node_of(b.name)
+}
+
+proof fn turns_agree(
+  network: Network,
+  a: [Starter],
+  b: [Starter],
+  told: [Int],
+  eligible: [Text]?,
+  options: Options,
+  end: Int,
+) {
+  require are_in_turn(network, a, told, eligible, options)
+  require are_in_turn(network, b, told, eligible, options)
+  require 0 <= end <= a.size == b.size
+
+  claim identical(a[..end], b[..end])
+
+  if end > 0 {
+    turns_agree(network, a, b, told, eligible, options, end - 1)
+    prove network.nodes_of(a)[..end - 1] == network.nodes_of(b)[..end - 1]
+    only_one_is_next(
+      network,
+      a[end - 1],
+      b[end - 1],
+      told + network.nodes_of(a)[..end - 1],
+      eligible,
+      options,
+    )
+  }
+}
+
+proof fn is_the_round(
+  network: Network,
+  plan: RoundPlan,
+  told: [Text],
+  eligible: [Text]?,
+  options: Options,
+) {
+  require are_in_turn(network, plan.starters, network.nodes_named(told), eligible, options)
+  require network.is_round_reach(
+    plan.reach,
+    network.nodes_of(plan.starters),
+    network.nodes_named(told),
+    options,
+  )
+
+  claim if network.choose_round(plan.starters.size, told, eligible, options) returns round {
+    identical(plan, round)
+  }
+
+  if network.choose_round(plan.starters.size, told, eligible, options) returns round {
+    rounds_agree(network, plan, round, told, eligible, options)
+  }
+}
+
+proof fn rounds_agree(
+  network: Network,
+  plan: RoundPlan,
+  round: RoundPlan,
+  told: [Text],
+  eligible: [Text]?,
+  options: Options,
+) {
+  spec told_nodes = network.nodes_named(told)
+
+  require plan.starters.size == round.starters.size
+  require are_in_turn(network, plan.starters, told_nodes, eligible, options)
+  require are_in_turn(network, round.starters, told_nodes, eligible, options)
+  require network.is_round_reach(plan.reach, network.nodes_of(plan.starters), told_nodes, options)
+  require network.is_round_reach(round.reach, network.nodes_of(round.starters), told_nodes, options)
+
+  claim identical(plan, round)
+
+  turns_agree(
+    network, plan.starters, round.starters, told_nodes, eligible, options, plan.starters.size,
+  )
+  prove identical(plan.starters, round.starters)
+  prove network.nodes_of(plan.starters) == network.nodes_of(round.starters)
+  prove identical(plan.reach.told, round.reach.told)
+  prove identical(plan.reach.added, round.reach.added)
+  prove identical(plan.reach.total, round.reach.total)
+}
+
+proof fn hits_agree(picks: [greedy.Pick], quota: greedy.Quota, told: [Int], drawn: Samples) {
+  require 0 <= drawn.count <= sampling.max_samples, quota.sample_count == drawn.count
+  require every pick in picks { is_set_of(pick.node, quota.samples_of, told, drawn) }
+
+  spec nodes = picks.map(pick => Int(pick.node))
+  spec end = drawn.count.round_up(block_size)
+  claim drawn.covered(told + nodes) == drawn.covered(told) + quota.hits(picks)
+
+  parts_add_up(drawn, nodes, told)
+  prove every sample in 0..end {
+    greedy.is_covered(sample, quota.samples_of, picks)
+      == (drawn.is_covered(sample, nodes) and not drawn.is_covered(sample, told))
+  }
+
+  prove quota.hits(picks) == range_list(0, end)
+    .count(sample => drawn.is_covered(sample, nodes) and not drawn.is_covered(sample, told))
+
+  // The rest of the last block is empty.
+  prove every sample in drawn.count..end { not drawn.is_covered(sample, nodes) }
+  prove range_list(drawn.count, end)
+      .count(sample => drawn.is_covered(sample, nodes) and not drawn.is_covered(sample, told))
+    == 0
+}
+
+// Whether the picks fill the quota just when they come to the goal.
+proof fn quota_is_goal(
+  network: Network,
+  goal: Int,
+  picks: [greedy.Pick],
+  quota: greedy.Quota,
+  told: [Int],
+  options: Options,
+) {
+  spec drawn = network.stopping_samples(options)
+
+  require goal > 0, options.are_valid(), network.sizes.sum() > 0, quota.sample_count == drawn.count
+  require every pick in picks { is_set_of(pick.node, quota.samples_of, told, drawn) }
+  require every hits in 0..=drawn.count {
+    (hits >= quota.needed + drawn.covered(told))
+      == (hits * network.sizes.sum() >= goal * drawn.count)
+  }
+
+  spec nodes = picks.map(pick => Int(pick.node))
+  claim (quota.hits(picks) >= quota.needed) == network.comes_to(goal, told + nodes, options)
+
+  hits_agree(picks, quota, told, drawn)
+  parts_add_up(drawn, nodes, told)
+}
+
+proof fn nothing_is_left(
+  picks: [greedy.Pick],
+  samples_of: [SampleSet],
+  is_eligible: [Bool],
+  told: [Int],
+  drawn: Samples,
+) {
+  require is_eligible.size == samples_of.size, 0 <= drawn.count <= sampling.max_samples
+  require every node, is_set in is_eligible {
+    if is_set { is_set_of(node, samples_of, told, drawn) }
+  }
+
+  require every pick in picks { pick.node < is_eligible.size and is_eligible[pick.node] }
+
+  spec end = drawn.count.round_up(block_size)
+  claim if greedy.is_exhausted(samples_of, end, is_eligible, picks) {
+    is_nothing_left(told + picks.map(pick => Int(pick.node)), is_eligible, drawn)
+  }
+
+  prove every node in 0..samples_of.size {
+    if is_eligible[node] {
+      greedy.gain(node, samples_of, end, picks)
+        == drawn.newly_covered(node, told + picks.map(pick => Int(pick.node)))
+    }
+  } by {
+    if is_eligible[node] { gains_agree(node, picks, samples_of, told, drawn) }
+  }
+}
+
+proof fn never_negative(network: Network, reach: Reach, nodes: [Int], options: Options) {
+  require network.is_reach(reach, nodes, options)
+
+  claim reach.estimate >= 0.0
+
+  prove 0 <= network.sizes.sum() <= 1 << 62
+}
