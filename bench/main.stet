@@ -40,6 +40,17 @@ fn run_round(edit network: Network, starter_count: Size, options: Options) {
 
   Console.print("{told.size} told: {plan.reach}")
   for starter in plan.starters { Console.print("  {starter}") }
+  run_goal(network, plan.reach.total.estimate.to_int() else panic("it's finite"), told, options)
+}
+
+// Asks for the round's total as a goal, with no real limit. This should take about as many
+// starters, and at most twice as long.
+fn run_goal(network: Network, goal: Int, told: [Text], options: Options) {
+  start = Clock.monotonic()
+  plan = network.choose_for_goal(goal, Int.max_value(), told, options: options)
+  Log.line("chose for a goal in {Clock.monotonic() - start}")
+
+  Console.print("A goal of {goal} takes {plan.starters.size}, met {plan.is_met}: {plan.reach}")
 }
 
 fn main() {
