@@ -1,5 +1,5 @@
 // A library can tell three community groups about its new program, and two more next month. Which
-// should they be?
+// should they be? And how many visits would it take for 1,600 people to hear?
 import wordofmouth { Network, Reach, Starter }
 
 // How many people each group has. The newspaper has none of its own, and only passes news on.
@@ -84,4 +84,12 @@ fn main() {
   // These groups have 130 people, but most of them would have heard from the school anyway.
   nearby = town.estimate_round(["Parents' association", "Scouts"], told)
   Console.print("Telling the parents and the scouts instead adds {describe(nearby.added)}.")
+
+  for limit in [4, 10] {
+    plan = town.choose_for_goal(1600, limit)
+    Console.print("For a goal of 1600 people in at most {limit} visits, tell these:")
+    print_starters(plan.starters)
+    verdict = if plan.is_met { "meets the goal" } else { "falls short" }
+    Console.print("That reaches {describe(plan.reach.total)}, and {verdict}.")
+  }
 }
