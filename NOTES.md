@@ -2,7 +2,7 @@
 
 ## Open questions
 - **Should a plan for a goal stop by the very total that it reports?** It doesn't, since that would break rules 5 and 6: a plan would tend to end on a lucky total, and a 95% range could hold only 93.5% of the time. A third set of samples decides when to stop. So in a close call, the reported total can be a little below the goal, or a round with fewer starters can report enough.
-- **Is the goal met when a plan stopped for it, but the total's estimate then comes out a little below?** Today it is, unless the total's whole range is below the goal. Going by the estimate alone, about half of the plans in a large network would be "not met" with most of their limit unused.
+- **Is the goal met when a plan stopped for it, but the total's estimate then comes out a little below?** Today it is, unless the total's whole range is below the goal (README.md, Goals). Going by the estimate alone, about half of the plans in a large network would be "not met" with most of their limit unused.
 
 ## Rules that must always hold
 1. Each starter covers the most still-uncovered samples of any eligible node that's left. A tie goes to the node that was added first.
@@ -36,6 +36,4 @@
 - If every size is 0, every figure is exactly 0. A round's starters are then the earliest eligible nodes, each covering no samples, and a plan for a goal has none.
 - Adding the same links in another order draws other samples, as another seed would, and so does changing a size. Close rivals may then change places.
 - Each sample count is from 1 to 2^32. Estimating refuses a bad `choosing_samples` too, though it draws none.
-- A plan for a goal stops as soon as the told nodes and its starters come to the goal on the stopping samples, or at my limit, or when no eligible node that's left covers a new choosing sample. It takes at most about twice as long as a round with that many starters.
-- A goal is met if the total's estimate comes to it, or if the stopping samples and the top of the total's range both do. A goal of 0 is always met, and one above the number of people never is.
-- A negative goal or limit is refused, and so is an unknown name or a bad option, even if no starter is needed. Falling short never is.
+- A negative goal or limit is refused, and so is an unknown name or a bad option, even if no starter is needed.

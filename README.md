@@ -1,5 +1,5 @@
 # wordofmouth
-Chooses whom to tell first, so that news travels far. You give it a network, the number of people in each node, the chance that each link passes something on, and a number of starters. It returns the starters, the gain from each, and the people that they reach, with an error range. If you say whom you've told already, it counts the people who will hear and otherwise wouldn't.
+Chooses whom to tell first, so that news travels far. You give it a network, the number of people in each node, the chance that each link passes something on, and a number of starters. It returns the starters, the gain from each, and the people that they reach, with an error range. If you say whom you've told already, it counts the people who will hear and otherwise wouldn't. If you give it a goal in people, it finds how many starters that takes.
 
 Add the package with `stet add DIR local/wordofmouth`, where DIR is this folder.
 
@@ -24,6 +24,10 @@ fn main() {
   added = second.reach.added
   Console.print("The second round adds {added.low.to_fixed(0)} to {added.high.to_fixed(0)} people")
   Console.print("Both rounds reach about {second.reach.total.estimate.to_fixed(0)}")
+
+  // How many visits does it take for 500 people to hear?
+  plan = town.choose_for_goal(500, limit: 4)
+  if plan.is_met { Console.print("A goal of 500 takes {plan.starters.size} visits") }
 }
 ```
 ```text
@@ -32,6 +36,7 @@ Choir adds 41
 Swim team adds 12
 The second round adds 52 to 54 people
 Both rounds reach about 522
+A goal of 500 takes 2 visits
 ```
 demo/main.stet is a longer example. Build it with `stet build demo/main.stet -o tmp/demo`.
 
@@ -45,13 +50,14 @@ demo/main.stet is a longer example. Build it with `stet build demo/main.stet -o 
 | `choose_starters(count, eligible, options)` | Returns a `Plan`. Pass `eligible: ["Choir", "Scouts"]` to choose among just those. Only `count` is needed. |
 | `estimate_reach(starters, options)` | Returns the `Reach` of starters that you picked, to compare with a plan's. |
 | `choose_round(count, told, eligible, options)` | Chooses starters when the `told` nodes are told anyway. Returns a `RoundPlan`, which has the starters and their `RoundReach`. |
+| `choose_for_goal(goal, limit, told, eligible, options)` | Chooses starters until the total reach comes to `goal` people. Returns a `GoalPlan`, which has a round's `starters` and `reach`, and `is_met`. Only `goal` and `limit` are needed. |
 | `estimate_round(starters, told, options)` | Returns the `RoundReach` of starters that you picked. One that's already told is as if left out. |
 
 Told nodes hear for certain, and pass the news on as starters do. They're never chosen, and don't count as eligible. A `RoundReach` has three figures, each a `Reach` with its own error range: `told` is what the told nodes reach alone, `added` is what the starters add, and `total` is both. The first two estimates add up to the third, and the starters' gains to the second.
 
 Every figure counts people, by adding up the sizes of the nodes that hear. So **someone who's in two groups counts twice**. A node of size 0, such as a newspaper, still passes news on and can be a starter.
 
-A call fails with a `Problem` for an unknown name, a number that's out of range, or more starters than eligible nodes. A size that's out of range has a type of its own, `BadSize`. To change an option, import `Options` too, and write `town.choose_starters(2, options: Options { seed: 7 })`.
+A call fails with a `Problem` for an unknown name, a number that's out of range, or more starters than eligible nodes. A size that's out of range has a type of its own, `BadSize`, and a negative goal or limit has `BadGoal`. To change an option, import `Options` too, and write `town.choose_starters(2, options: Options { seed: 7 })`.
 
 | In `Options` | Default | What it sets |
 |-|-|-|
@@ -59,6 +65,13 @@ A call fails with a `Problem` for an unknown name, a number that's out of range,
 | `measuring_samples` | 100,000 | The width of the error range. Four times as many about halve it. |
 | `confidence` | 0.95 | How often the range holds the true reach, at the least. |
 | `seed` | 0 | Which samples are drawn. The same input and seed give the same answer. |
+
+## Goals
+A plan for a goal is just the round with that many starters. It stops as soon as it comes to the goal, counting the people whom the told nodes reach, so it may need no starters. It also stops at your limit, or when no eligible node that's left covers a new sample. Falling short isn't a refusal, so look at `is_met`.
+
+A plan that stopped by the total it reports would tend to end on a lucky one, and its range would miss too often. So a third set of samples decides when to stop, and **in a close call, the total's estimate can come out below a goal that's met**. The goal is met if that estimate comes to it, or if the stopping samples and the top of the total's range both do. Luck can also make a plan a little longer than it needs to be, or make it stop early with its whole range below the goal, which then isn't met. That last happens about one time in 12 where each starter adds very little.
+
+There are as many stopping samples as the smaller of the two sample counts. So raise both for a closer stop, above all if the goal is a tiny part of the audience.
 
 ## How it works
 A *sample* is a random target, and everyone whose news would have reached it. The target is the node of a random person, so it's drawn exactly in proportion to size. The sample is found by following links backward from the target, and trying each one once. A node that's in many samples reaches many targets, so each starter is the eligible node that covers the most samples that the told nodes and the earlier starters don't. A tie goes to the node that was added first. This greedy choice is good, but it isn't always the best possible set.
@@ -79,23 +92,26 @@ These random networks have ten links for each node, like those in bench/main.ste
 
 With uneven sizes and 5,000 nodes told, the first takes about a tenth longer. Sizes cost a few milliseconds a call for a million nodes, and up to about 20 ns a sample on four cores, which only shows where there are hardly any links.
 
+A plan for a goal takes up to about twice the time and memory of a round with as many starters, whatever its limit. The exception is a plan that has no starters because no eligible node covers a new sample. Finding that out takes the time of choosing, which a round with no starters skips.
+
 ## What's proved
 - **The network.** `add_link` adds just the link that you gave, in that direction and with that chance, and keeps all the others. A new name goes at the end of `names()`. A link that's refused changes nothing.
 - **Sizes.** A new node's size is 1. `set_size` changes just that node's size, or nothing if it's refused, and `size_of` returns it. Adding a node or a link keeps every size.
-- **The starters.** A plan has just as many as you asked for, all different, all from your `eligible` list, and none already told. In the plan's order, each covers the most still-uncovered choosing samples of any eligible node that's left, and `newly_covered` is that number. A sample that holds a told node is covered from the start. A tie goes to the node that was added first.
+- **The starters.** A plan for a number of starters has just that many, all different, all from your `eligible` list, and none already told. In the plan's order, each covers the most still-uncovered choosing samples of any eligible node that's left, and `newly_covered` is that number. A sample that holds a told node is covered from the start. A tie goes to the node that was added first.
 - **The figures.** A starter's gain is the share of the measuring samples that hold it, and no told node or earlier starter, times the number of people. So it's 0 if a told node is in every one of its samples. Each estimate is the same for the samples that hold a told node (`told`), a starter and no told node (`added`), or either (`total`, and a plain `Reach`). Its range is worked out from that count and your confidence, by a formula that's only tested. With nobody told, `told` is exactly 0, range included. So is `added` with no starters but told ones, and so is every figure if every size is 0.
+- **Goals.** A plan for a goal has just the starters, gains and figures of a round with that many starters. There are no more than your limit, and each covers a new choosing sample. No shorter plan comes to the goal on the stopping samples, and this one does, unless it's at your limit or no eligible node covers a new sample. `is_met` follows the rule under Goals. A goal of 0 is met with no starters, and one above the number of people is never met.
 - **Targets.** A sample draws a number below the number of people, and its target is that person's node. Each node has exactly as many of those numbers as its size, so a node of size 0 is never a target. That each number is as likely as any other is up to Stet's `random`, and is only tested here.
-- **Fresh samples.** Each sample has a random stream of its own, and draws its target from it. So no measuring sample shares a stream with a choosing sample.
+- **Fresh samples.** Each sample has a random stream of its own, and draws its target from it. So no measuring sample shares a stream with a choosing sample or a stopping sample.
 - **One sample.** It tries no link twice. Given how those tries came out, it holds just the nodes that would have reached its target. How a try is decided is only tested.
-- **Refusals.** A call is refused exactly when a chance, a size, an option or a count is out of range, a name is unknown, or too few nodes are eligible. The failure names something that really is wrong.
-- **No crashes.** No input makes a call panic or run forever. That assumes that memory doesn't run out, and says nothing about how long a call takes. About 40 checks of indexes and ranges are still compiled in, but are proved never to fail.
+- **Refusals.** A call is refused exactly when a chance, a size, an option, a count, a goal or a limit is out of range, a name is unknown, or too few nodes are eligible for the count that you asked for. The failure names something that really is wrong.
+- **No crashes.** No input makes a call panic or run forever. That assumes that memory doesn't run out, and says nothing about how long a call takes. About 50 checks of indexes and ranges are still compiled in, but are proved never to fail.
 
 The proofs take Stet's own libraries as given, including that a parallel loop gives a plain loop's result. `stet add` proves the claims again, which takes about 40 seconds the first time.
 
 ## What's only tested
-- That a try is a single draw from its sample's stream, that targets and tries have the right odds, and that different streams behave independently. Gains and figures are compared with exact answers for small networks, and whole plans and rounds with a plain version that draws its own samples.
-- That each range holds the truth as often as it says, and lies around the estimate.
+- That a try is a single draw from its sample's stream, that targets and tries have the right odds, and that different streams behave independently. Gains and figures are compared with exact answers for small networks, and whole plans, rounds and plans for a goal with a plain version that draws its own samples.
+- That each range holds the truth as often as it says, and lies around the estimate. For a goal, also that stopping doesn't spoil the range, and that it comes at about the right number of starters.
 - That the gains add up to what the starters add, and `told` and `added` to `total`, apart from rounding. The counts behind them are proved to.
 - That the number of cores doesn't change the answer.
 - That a program written before there were sizes and told nodes still compiles, and gets the same answers. old_program/ is one.
-- The wording of each `Problem`, and of `BadSize`.
+- The wording of each `Problem`, and of `BadSize` and `BadGoal`.
