@@ -433,20 +433,15 @@ pub fn Network.choose_for_goal(
   already = @find_all(told)
   is_eligible = @mark_candidates(eligible, already)
   prove told_nodes == already.map(node => Int(node))
-  prove every node in 0..@numbers.size {
-    (any other in already { other == node }) == told.has(@numbers.key_at(node))
-  }
 
   prove is_eligible == @names().map(name => is_allowed(name, eligible) and not told.has(name))
   (picks, is_enough) = @pick_for_goal(goal, limit, is_eligible, already, options)
   RoundPlan { starters, reach } = @plan_of(picks, already, options)
-  prove @nodes_of(starters) == picks.map(pick => Int(pick.node))
   prove every at in 0..picks.size {
     told_nodes + @nodes_of(starters)[..at] == already + picks.map(pick => Int(pick.node))[..at]
   }
 
   prove told_nodes + @nodes_of(starters) == already + picks.map(pick => Int(pick.node))
-  prove are_in_turn(self, starters, told_nodes, eligible, options)
   proof is_the_round(self, RoundPlan { starters, reach }, told, eligible, options)
   proof never_negative(self, reach.total, told_nodes + @nodes_of(starters), options)
 

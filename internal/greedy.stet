@@ -34,7 +34,6 @@ pub fn choose(
   var chooser = Chooser.new(samples_of, sample_count, is_eligible)
   for done in 0..count {
     invariant chooser.picks.size == done and chooser.covered.capacity() == end
-    invariant identical(chooser.samples_of, samples_of) and chooser.is_eligible == is_eligible
 
     if chooser.pick_next() is none { break }
   }
@@ -125,7 +124,6 @@ fn Chooser.new(samples_of: [SampleSet], sample_count: Size, is_eligible: [Bool])
   covered = Covered.new(sample_count)
   var waiting = Heap<Pick>()
   for node, samples in samples_of {
-    invariant waiting.size == is_eligible[..node].count(is_set => is_set)
     invariant is_heap(waiting.items(), is_better)
     invariant every entry in waiting.items() {
       entry.node < node

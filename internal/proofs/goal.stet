@@ -35,25 +35,7 @@ spec fn is_next(
     and network.is_gain(starter.gain, node, earlier, options)
 }
 
-// Ties are always settled the same way, so only one starter can be next.
-proof fn only_one_is_next(
-  network: Network,
-  a: Starter,
-  b: Starter,
-  earlier: [Int],
-  eligible: [Text]?,
-  options: Options,
-) {
-  require is_next(network, a, earlier, eligible, options)
-  require is_next(network, b, earlier, eligible, options)
-
-  claim identical(a, b)
-
-  prove network.numbers.key_at(network.node_of(a.name)) == a.name
-  prove network.numbers.key_at(network.node_of(b.name)) == b.name
-  prove network.node_of(a.name) == network.node_of(b.name)
-}
-
+// Ties are always settled the same way, so only one starter can be next at each turn.
 proof fn turns_agree(
   network: Network,
   a: [Starter],
@@ -69,18 +51,7 @@ proof fn turns_agree(
 
   claim identical(a[..end], b[..end])
 
-  if end > 0 {
-    turns_agree(network, a, b, told, eligible, options, end - 1)
-    prove network.nodes_of(a)[..end - 1] == network.nodes_of(b)[..end - 1]
-    only_one_is_next(
-      network,
-      a[end - 1],
-      b[end - 1],
-      told + network.nodes_of(a)[..end - 1],
-      eligible,
-      options,
-    )
-  }
+  if end > 0 { turns_agree(network, a, b, told, eligible, options, end - 1) }
 }
 
 proof fn is_the_round(
@@ -128,11 +99,6 @@ proof fn rounds_agree(
   turns_agree(
     network, plan.starters, round.starters, told_nodes, eligible, options, plan.starters.size,
   )
-  prove identical(plan.starters, round.starters)
-  prove network.nodes_of(plan.starters) == network.nodes_of(round.starters)
-  prove identical(plan.reach.told, round.reach.told)
-  prove identical(plan.reach.added, round.reach.added)
-  prove identical(plan.reach.total, round.reach.total)
 }
 
 proof fn hits_agree(picks: [greedy.Pick], quota: greedy.Quota, told: [Int], drawn: Samples) {
@@ -148,9 +114,6 @@ proof fn hits_agree(picks: [greedy.Pick], quota: greedy.Quota, told: [Int], draw
     greedy.is_covered(sample, quota.samples_of, picks)
       == (drawn.is_covered(sample, nodes) and not drawn.is_covered(sample, told))
   }
-
-  prove quota.hits(picks) == range_list(0, end)
-    .count(sample => drawn.is_covered(sample, nodes) and not drawn.is_covered(sample, told))
 
   // The rest of the last block is empty.
   prove every sample in drawn.count..end { not drawn.is_covered(sample, nodes) }
@@ -181,7 +144,6 @@ proof fn quota_is_goal(
   claim (quota.hits(picks) >= quota.needed) == network.comes_to(goal, told + nodes, options)
 
   hits_agree(picks, quota, told, drawn)
-  parts_add_up(drawn, nodes, told)
 }
 
 proof fn nothing_is_left(

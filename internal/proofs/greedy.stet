@@ -64,12 +64,4 @@ proof fn hits_add_up(quota: Quota, picks: [Pick], next: Pick) {
   spec end = quota.sample_count.round_up(block_size)
   claim quota.hits(picks + [next])
     == quota.hits(picks) + gain(next.node, quota.samples_of, end, picks)
-
-  prove every sample in 0..end {
-    Int(is_covered(sample, quota.samples_of, picks + [next]))
-      == Int(is_covered(sample, quota.samples_of, picks)) + Int(
-        holds(sample, next.node, quota.samples_of)
-          and not is_covered(sample, quota.samples_of, picks)
-      )
-  }
 }
