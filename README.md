@@ -69,7 +69,7 @@ A call fails with a `Problem` for an unknown name, a number that's out of range,
 ## Goals
 A plan for a goal is just the round with that many starters. It stops as soon as it comes to the goal, counting the people whom the told nodes reach, so it may need no starters. It also stops at your limit, or when no eligible node that's left covers a new sample. Falling short isn't a refusal, so look at `is_met`.
 
-A plan that stopped by the total it reports would tend to end on a lucky one, and its range would miss too often. So a third set of samples decides when to stop, and **in a close call, the total's estimate can come out below a goal that's met**. The goal is met if that estimate comes to it, or if the stopping samples and the top of the total's range both do. Luck can also make a plan a little longer than it needs to be, or make it stop early with its whole range below the goal, which then isn't met. That last happens about one time in 12 where each starter adds very little.
+A plan that stopped by the total it reports would tend to end on a lucky one, and its range would miss too often. So a third set of samples decides when to stop, and **in a close call, the total's estimate can come out below a goal that's met**. The goal is met if that estimate comes to it, or if the stopping samples and the top of the total's range both do. Luck can also make a plan a little longer than it needs to be, or make it stop early with its whole range below the goal, which then isn't met. That last happens about one time in 12 where each starter adds very little, and more often with fewer choosing samples than measuring ones.
 
 There are as many stopping samples as the smaller of the two sample counts. So raise both for a closer stop, above all if the goal is a tiny part of the audience.
 
@@ -99,7 +99,7 @@ A plan for a goal takes up to about twice the time and memory of a round with as
 - **Sizes.** A new node's size is 1. `set_size` changes just that node's size, or nothing if it's refused, and `size_of` returns it. Adding a node or a link keeps every size.
 - **The starters.** A plan for a number of starters has just that many, all different, all from your `eligible` list, and none already told. In the plan's order, each covers the most still-uncovered choosing samples of any eligible node that's left, and `newly_covered` is that number. A sample that holds a told node is covered from the start. A tie goes to the node that was added first.
 - **The figures.** A starter's gain is the share of the measuring samples that hold it, and no told node or earlier starter, times the number of people. So it's 0 if a told node is in every one of its samples. Each estimate is the same for the samples that hold a told node (`told`), a starter and no told node (`added`), or either (`total`, and a plain `Reach`). Its range is worked out from that count and your confidence, by a formula that's only tested. With nobody told, `told` is exactly 0, range included. So is `added` with no starters but told ones, and so is every figure if every size is 0.
-- **Goals.** A plan for a goal has just the starters, gains and figures of a round with that many starters. There are no more than your limit, and each covers a new choosing sample. No shorter plan comes to the goal on the stopping samples, and this one does, unless it's at your limit or no eligible node covers a new sample. `is_met` follows the rule under Goals. A goal of 0 is met with no starters, and one above the number of people is never met.
+- **Goals.** A plan for a goal has just the starters, gains and figures of a round with that many starters. There are no more than your limit, and each covers a new choosing sample. It stops at the first point where it comes to the goal on the stopping samples, and before that only at your limit or when no eligible node covers a new sample. Other starters might do it in fewer. `is_met` follows the rule under Goals. A goal of 0 is met with no starters, and one above the number of people is never met.
 - **Targets.** A sample draws a number below the number of people, and its target is that person's node. Each node has exactly as many of those numbers as its size, so a node of size 0 is never a target. That each number is as likely as any other is up to Stet's `random`, and is only tested here.
 - **Fresh samples.** Each sample has a random stream of its own, and draws its target from it. So no measuring sample shares a stream with a choosing sample or a stopping sample.
 - **One sample.** It tries no link twice. Given how those tries came out, it holds just the nodes that would have reached its target. How a try is decided is only tested.
