@@ -6,7 +6,11 @@ work=$(mktemp -d)
 trap 'rm -rf "$work"' EXIT
 
 stet build bench/main.stet -o "$work/bench"
-STET_CORES=1 "$work/bench" > "$work/one"
-STET_CORES=4 "$work/bench" > "$work/four"
+
+# The two run side by side, to keep this under a minute.
+STET_CORES=1 "$work/bench" > "$work/one" &
+one=$!
+STET_CORES=4 "$work/bench" > "$work/four" || { kill "$one"; exit 1; }
+wait "$one"
 cmp "$work/one" "$work/four"
 test "$(grep -c Starter "$work/one")" -eq 2050
