@@ -95,11 +95,17 @@ With uneven sizes and 5,000 nodes told, the first takes about a tenth longer. Si
 A plan for a goal takes up to about twice the time and memory of a round with as many starters, whatever its limit. The exception is a plan that has no starters because no eligible node covers a new sample. Finding that out takes the time of choosing, which a round with no starters skips.
 
 ## What's proved
+The rules for starters, figures and goals are proved of the samples that were drawn. How close those come to the true reach is only tested.
+
 - **The network.** `add_link` adds just the link that you gave, in that direction and with that chance, and keeps all the others. A new name goes at the end of `names()`. A link that's refused changes nothing.
 - **Sizes.** A new node's size is 1. `set_size` changes just that node's size, or nothing if it's refused, and `size_of` returns it. Adding a node or a link keeps every size.
 - **The starters.** A plan for a number of starters has just that many, all different, all from your `eligible` list, and none already told. In the plan's order, each covers the most still-uncovered choosing samples of any eligible node that's left, and `newly_covered` is that number. A sample that holds a told node is covered from the start. A tie goes to the node that was added first.
-- **The figures.** A starter's gain is the share of the measuring samples that hold it, and no told node or earlier starter, times the number of people. So it's 0 if a told node is in every one of its samples. Each estimate is the same for the samples that hold a told node (`told`), a starter and no told node (`added`), or either (`total`, and a plain `Reach`). Its range is worked out from that count and your confidence, by a formula that's only tested. With nobody told, `told` is exactly 0, range included. So is `added` with no starters but told ones, and so is every figure if every size is 0.
-- **Goals.** A plan for a goal has just the starters, gains and figures of a round with that many starters. There are no more than your limit, and each covers a new choosing sample. It stops at the first point where it comes to the goal on the stopping samples, and before that only at your limit or when no eligible node covers a new sample. Other starters might do it in fewer. `is_met` follows the rule under Goals. A goal of 0 is met with no starters, and one above the number of people is never met.
+- **The gains.** A starter's gain is the number of people, times the share of the measuring samples that hold it and no told node or earlier starter. So it gets no credit for a sample that holds a told node.
+- **The figures.** Each estimate is the number of people, times a share of the measuring samples. `told` counts those that hold a told node, `added` those that hold a starter and no told node, and `total` (or a plain `Reach`) those that hold either. Its range comes from the same count and your confidence, by a formula that's only tested.
+- **Exact zeros.** `told` is exactly 0, range included, if nobody is told. So is `added` if there are no starters or they're all told already, and so is every figure if every size is 0.
+- **A plan for a goal.** It has just the starters, gains and figures of a round with that many starters. There are no more than your limit, and each covers a new choosing sample.
+- **Where it stops.** It stops as soon as the stopping samples come to the goal, and before that only at your limit or when no eligible node covers a new sample. Those samples aren't the ones behind the reported total. So a plan can have visits that it doesn't need, or stop short with visits to spare. Other starters might also do it in fewer.
+- **Whether it's met.** A goal of 0 is met with no starters, and one above the number of people is never met. For any other, `is_met` follows the rule under Goals. That doesn't promise that the true reach comes to a goal that's met, or that a goal that isn't met is beyond your limit.
 - **Targets.** A sample draws a number below the number of people, and its target is that person's node. Each node has exactly as many of those numbers as its size, so a node of size 0 is never a target. That each number is as likely as any other is up to Stet's `random`, and is only tested here.
 - **Fresh samples.** Each sample has a random stream of its own, and draws its target from it. So no measuring sample shares a stream with a choosing sample or a stopping sample.
 - **One sample.** It tries no link twice. Given how those tries came out, it holds just the nodes that would have reached its target. How a try is decided is only tested.
