@@ -398,6 +398,28 @@ test "a round with no starters still says what the told nodes reach, even if tha
   expect plan.reach.told.estimate == 480.0 and plan.reach.total == plan.reach.told
 }
 
+fn beside_a_city(city: Int) -> Network {
+  network_of([], Map.of_pairs([
+    ("Newspaper", 0),
+    ("City", city),
+    ("Chess club", 6),
+    ("Choir", 30),
+    ("Scouts", 50),
+  ]))
+}
+
+test "a group that's too small to be in any sample still beats a node that reaches nobody" {
+  plan = beside_a_city(1_000_000).choose_round(3, told: ["City"])
+  expect names_in_round(plan) == ["Scouts", "Choir", "Chess club"]
+}
+
+test "a tie goes to the larger node, and between equal sizes to the one that was added first" {
+  var network = sure_network([("A", "B C D")])
+  expect names_in(network.choose_starters(4)) == ["A", "B", "C", "D"]
+  for (name, size) in [("A", 5), ("B", 2), ("C", 9), ("D", 9)] { network.set_size(name, size) }
+  expect names_in(network.choose_starters(4)) == ["A", "C", "D", "B"]
+}
+
 fn outcome(plan: GoalPlan) -> (Text, Bool) {
   (plan.starters.map(starter => starter.name).join(" "), plan.is_met)
 }
