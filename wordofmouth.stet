@@ -841,7 +841,8 @@ spec fn Network.is_best(
     and every rival in 0..@numbers.size {
       if is_allowed(@numbers.key_at(rival), eligible) and not earlier.has(rival) {
         drawn.newly_covered(rival, earlier) < starter.newly_covered
-          or (drawn.newly_covered(rival, earlier) == starter.newly_covered and rival >= node)
+          or (drawn.newly_covered(rival, earlier) == starter.newly_covered
+            and (@sizes[rival] < @sizes[node] or (@sizes[rival] == @sizes[node] and rival >= node)))
       }
     }
 }

@@ -645,7 +645,9 @@ fn plain_round(
   measuring.retain(sample => not told.any(name => sample.has(name)))
   untold = measuring.size
 
+  // The sort is stable, so nodes of one size stay in the order that they were added.
   var left = network.names().filter(name => eligible.has(name) and not told.has(name))
+  left.sort_by(name => -people.count(person => person == name))
   var starters = List<Starter>()
   for _ in 0..count {
     scores = left.map(name => choosing.count(sample => sample.has(name)))
