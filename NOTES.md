@@ -5,7 +5,7 @@
 - **Is the goal met when a plan stopped for it, but the total's estimate then comes out a little below?** Today it is, unless the total's whole range is below the goal (README.md, Goals). Going by the estimate alone, about half of the plans in a large network would be "not met" with most of their limit unused.
 
 ## Rules that must always hold
-1. Each starter covers the most still-uncovered samples of any eligible node that's left. A tie goes to the node that was added first.
+1. Each starter covers the most still-uncovered samples of any eligible node that's left. A tie goes to the larger node, and between equal sizes to the one that was added first. That's so even where the tied nodes cover nothing.
 2. If I ask for a number of starters, I get that many, or a refusal. Nobody is chosen twice, and nobody that I ruled out is chosen.
 3. A link is tried at most once per sample.
 4. A sample holds just the nodes that would have reached its target.
@@ -31,7 +31,6 @@
 - A name that's repeated in a list of starters, eligible nodes or told nodes counts once. An empty `eligible` list allows nobody.
 - A told node doesn't count toward the number eligible, even if it's listed as eligible.
 - A starter of my own that's already told is as if left out.
-- When I ask for a number of starters and every sample is covered, the remaining starters are the earliest eligible nodes that are left.
 - With nobody told, the told figure is exactly 0, range included. With no starters, so is the added one, even in an empty network.
 - If every size is 0, every figure is exactly 0. A round's starters are then the earliest eligible nodes, each covering no samples, and a plan for a goal has none.
 - Adding the same links in another order draws other samples, as another seed would, and so does changing a size. Close rivals may then change places.

@@ -74,7 +74,7 @@ A plan that stopped by the total it reports would tend to end on a lucky one, an
 There are as many stopping samples as the smaller of the two sample counts. So raise both for a closer stop, above all if the goal is a tiny part of the audience.
 
 ## How it works
-A *sample* is a random target, and everyone whose news would have reached it. The target is the node of a random person, so it's drawn exactly in proportion to size. The sample is found by following links backward from the target, and trying each one once. A node that's in many samples reaches many targets, so each starter is the eligible node that covers the most samples that the told nodes and the earlier starters don't. A tie goes to the node that was added first. This greedy choice is good, but it isn't always the best possible set.
+A *sample* is a random target, and everyone whose news would have reached it. The target is the node of a random person, so it's drawn exactly in proportion to size. The sample is found by following links backward from the target, and trying each one once. A node that's in many samples reaches many targets, so each starter is the eligible node that covers the most samples that the told nodes and the earlier starters don't. A tie goes to the larger node, and between equal sizes to the one that was added first, even where the tied nodes cover nothing. **Size is only a guess at who adds more**: the larger node's people may be sure to hear anyway, and the smaller may have better links. The greedy choice is good, but it isn't always the best possible set.
 
 Those samples flatter the starters that they chose, so the gains and the reach are measured on fresh ones. The reach is the number of people who hear the news *on average*, including the starters' own. Estimates aren't adjusted, so **one can fall below the starters' own sizes**, most of all when they're a tiny part of the audience. Each range is a Clopper-Pearson interval, and only allows for the luck of sampling. It doesn't allow for wrong chances, or say how much one telling differs from the next.
 
@@ -99,7 +99,7 @@ The rules for starters, figures and goals are proved of the samples that were dr
 
 - **The network.** `add_link` adds just the link that you gave, in that direction and with that chance, and keeps all the others. A new name goes at the end of `names()`. A link that's refused changes nothing.
 - **Sizes.** A new node's size is 1. `set_size` changes just that node's size, or nothing if it's refused, and `size_of` returns it. Adding a node or a link keeps every size.
-- **The starters.** A plan for a number of starters has just that many, all different, all from your `eligible` list, and none already told. In the plan's order, each covers the most still-uncovered choosing samples of any eligible node that's left, and `newly_covered` is that number. A sample that holds a told node is covered from the start. A tie goes to the node that was added first.
+- **The starters.** A plan for a number of starters has just that many, all different, all from your `eligible` list, and none already told. In the plan's order, each covers the most still-uncovered choosing samples of any eligible node that's left, and `newly_covered` is that number. A sample that holds a told node is covered from the start. A tie goes to the larger node, and between equal sizes to the one that was added first.
 - **The gains.** A starter's gain is the number of people, times the share of the measuring samples that hold it and no told node or earlier starter. So it gets no credit for a sample that holds a told node.
 - **The figures.** Each estimate is the number of people, times a share of the measuring samples. `told` counts those that hold a told node, `added` those that hold a starter and no told node, and `total` (or a plain `Reach`) those that hold either. Its range comes from the same count and your confidence, by a formula that's only tested.
 - **Exact zeros.** `told` is exactly 0, range included, if nobody is told. So is `added` if there are no starters or they're all told already, and so is every figure if every size is 0.

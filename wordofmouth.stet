@@ -542,7 +542,13 @@ fn Network.pick(
   spec drawn = @choosing_samples(options)
   claim if succeeds {
     every at, pick in result {
-      is_best_pick(pick, told + result.map(each => Int(each.node))[..at], is_eligible, drawn)
+      is_best_pick(
+        pick,
+        told + result.map(each => Int(each.node))[..at],
+        @sizes,
+        is_eligible,
+        drawn,
+      )
     }
   }
 
@@ -555,8 +561,8 @@ fn Network.pick(
   audience = Audience.of(@sizes)
   samples_of =
     sampling.gather(@links_into, audience, is_eligible, told, samples, options.seed, :choosing)
-  picks = greedy.choose(samples_of, samples, is_eligible, count)
-  proof picks_are_best(picks, samples_of, is_eligible, told, drawn)
+  picks = greedy.choose(samples_of, samples, @sizes, is_eligible, count)
+  proof picks_are_best(picks, samples_of, @sizes, is_eligible, told, drawn)
   picks
 }
 
@@ -586,7 +592,13 @@ fn Network.pick_for_goal(
   }
 
   claim every at, pick in result.0 {
-    is_best_pick(pick, told + result.0.map(each => Int(each.node))[..at], is_eligible, drawn)
+    is_best_pick(
+      pick,
+      told + result.0.map(each => Int(each.node))[..at],
+      @sizes,
+      is_eligible,
+      drawn,
+    )
   }
 
   claim every at in 0..result.0.size {
@@ -623,8 +635,9 @@ fn Network.pick_for_goal(
   counted_of =
     sampling.gather(@links_into, audience, is_eligible, told, stopping_samples, seed, :stopping)
   quota = greedy.Quota { samples_of: counted_of, sample_count: stopping_samples, needed }
-  (picks, is_enough) = greedy.choose_until(samples_of, choosing_samples, is_eligible, limit, quota)
-  proof picks_are_best(picks, samples_of, is_eligible, told, drawn)
+  (picks, is_enough) =
+    greedy.choose_until(samples_of, choosing_samples, @sizes, is_eligible, limit, quota)
+  proof picks_are_best(picks, samples_of, @sizes, is_eligible, told, drawn)
   proof nothing_is_left(picks, samples_of, is_eligible, told, drawn)
   prove every pick in picks { is_set_of(pick.node, counted_of, told, stopping) }
   proof quota_is_goal(self, goal, picks, quota, told, options)

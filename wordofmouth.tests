@@ -189,7 +189,7 @@ test "each starter truly adds the most, and its gain is what it adds" {
   }
 }
 
-test "ties go to the node that was added first, even when there's nothing left to gain" {
+test "ties of one size go to the node that was added first, even when there's nothing left to gain" {
   network = sure_network([("m", "z"), ("z", "a"), ("a", "m")])
   plan = network.choose_starters(3, eligible: ["a", "z", "m"], options: quick)
   expect plan.starters == [

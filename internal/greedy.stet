@@ -2,27 +2,32 @@
 
 part proofs/greedy
 
+import ./audience { NodeSize }
 import ./cascade { Node }
 import ./sample_sets { Covered, SampleSet, block_size }
 
-// A node, and how many samples it covers that no earlier pick does.
-pub data Pick { node: Node, newly_covered: Int }
+// A node, its size, and how many samples it covers that no earlier pick does.
+pub data Pick { node: Node, size: NodeSize, newly_covered: Int }
 
 // Returns `count` picks, or fewer if the eligible nodes run out. `samples_of[node]` is the samples
-// that hold the node. A tie goes to the lowest node.
+// that hold the node. A tie goes to the larger node, and then to the lower one.
 pub fn choose(
   samples_of: [SampleSet],
   sample_count: Size,
+  sizes: [NodeSize],
   is_eligible: [Bool],
   count: Size,
 ) -> List<Pick> {
   require is_eligible.size == samples_of.size
-  proved require samples_of.size <= 1 << 32
+  proved require sizes.size == samples_of.size, samples_of.size <= 1 << 32
   proved require every samples in samples_of { samples.ends_by(sample_count.ceil_div(block_size)) }
 
   spec end = sample_count.round_up(block_size)
   claim terminates
-  claim every at, pick in result { is_best(pick, samples_of, end, is_eligible, result[..at]) }
+  claim every at, pick in result {
+    is_best(pick, samples_of, end, sizes, is_eligible, result[..at])
+  }
+
   claim result.size == min(count, is_eligible.count(is_set => is_set))
 
   // Nobody who was ruled out is chosen, and nobody is chosen twice.
@@ -31,7 +36,7 @@ pub fn choose(
     every i in 0..j { result[i].node != result[j].node }
   }
 
-  var chooser = Chooser.new(samples_of, sample_count, is_eligible)
+  var chooser = Chooser.new(samples_of, sample_count, sizes, is_eligible)
   for done in 0..count {
     invariant chooser.picks.size == done and chooser.covered.capacity() == end
 
@@ -50,11 +55,13 @@ pub data Quota { samples_of: [SampleSet], sample_count: Size, needed: Int }
 pub fn choose_until(
   samples_of: [SampleSet],
   sample_count: Size,
+  sizes: [NodeSize],
   is_eligible: [Bool],
   limit: Int,
   quota: Quota,
 ) -> (List<Pick>, Bool) {
   proved require is_eligible.size == samples_of.size, samples_of.size <= 1 << 32
+  proved require sizes.size == samples_of.size
   proved require every samples in samples_of { samples.ends_by(sample_count.ceil_div(block_size)) }
   proved require limit >= 0, quota.samples_of.size == samples_of.size
   proved require every samples in quota.samples_of {
@@ -63,7 +70,10 @@ pub fn choose_until(
 
   spec end = sample_count.round_up(block_size)
   claim terminates
-  claim every at, pick in result.0 { is_best(pick, samples_of, end, is_eligible, result.0[..at]) }
+  claim every at, pick in result.0 {
+    is_best(pick, samples_of, end, sizes, is_eligible, result.0[..at])
+  }
+
   claim result.0.size <= min(limit, is_eligible.count(is_set => is_set))
   claim every pick in result.0 { pick.newly_covered > 0 }
 
@@ -72,13 +82,13 @@ pub fn choose_until(
   claim result.1 == (quota.hits(result.0) >= quota.needed)
   claim result.1 or result.0.size == limit or is_exhausted(samples_of, end, is_eligible, result.0)
 
-  var chooser = Chooser.new(samples_of, sample_count, is_eligible), picks = List<Pick>()
+  var chooser = Chooser.new(samples_of, sample_count, sizes, is_eligible), picks = List<Pick>()
   var counted = Covered.new(quota.sample_count), hits = 0
   spec quota_end = quota.sample_count.round_up(block_size)
   for done in 0..limit {
     invariant picks.size == done and picks == chooser.picks
     invariant identical(chooser.samples_of, samples_of) and chooser.is_eligible == is_eligible
-    invariant chooser.covered.capacity() == end
+    invariant chooser.covered.capacity() == end and chooser.sizes == sizes
     invariant every pick in picks { pick.newly_covered > 0 }
     invariant covers(counted, quota.samples_of, quota_end, picks) and hits == quota.hits(picks)
     invariant every at in 0..picks.size { quota.hits(picks[..at]) < quota.needed }
@@ -99,27 +109,34 @@ pub fn choose_until(
 // The picks so far, and the eligible nodes that are left.
 type Chooser {
   samples_of: [SampleSet],
+  sizes: [NodeSize],
   is_eligible: [Bool],
   covered: Covered,
   waiting: Heap<Pick>,
   picks: List<Pick>,
 }
-  claim @is_eligible.size == @samples_of.size
+  claim @is_eligible.size == @samples_of.size and @sizes.size == @samples_of.size
   claim every samples in @samples_of { samples.ends_by(@covered.capacity() / block_size) }
   claim @picks.size + @waiting.size == @is_eligible.count(is_set => is_set)
   claim covers(@covered, @samples_of, @covered.capacity(), @picks)
-  claim is_queue(@waiting.items(), @samples_of, @covered.capacity(), @is_eligible, @picks)
+  claim is_queue(@waiting.items(), @samples_of, @covered.capacity(), @sizes, @is_eligible, @picks)
   claim every at, pick in @picks {
-    is_best(pick, @samples_of, @covered.capacity(), @is_eligible, @picks[..at])
+    is_best(pick, @samples_of, @covered.capacity(), @sizes, @is_eligible, @picks[..at])
   }
 
-fn Chooser.new(samples_of: [SampleSet], sample_count: Size, is_eligible: [Bool]) -> Chooser {
+fn Chooser.new(
+  samples_of: [SampleSet],
+  sample_count: Size,
+  sizes: [NodeSize],
+  is_eligible: [Bool],
+) -> Chooser {
   proved require is_eligible.size == samples_of.size, samples_of.size <= 1 << 32
+  proved require sizes.size == samples_of.size
   proved require every samples in samples_of { samples.ends_by(sample_count.ceil_div(block_size)) }
 
   spec end = sample_count.round_up(block_size)
   claim identical(result.samples_of, samples_of) and result.is_eligible == is_eligible
-  claim result.covered.capacity() == end and result.picks.is_empty()
+  claim result.sizes == sizes and result.covered.capacity() == end and result.picks.is_empty()
 
   covered = Covered.new(sample_count)
   var waiting = Heap<Pick>()
@@ -128,6 +145,7 @@ fn Chooser.new(samples_of: [SampleSet], sample_count: Size, is_eligible: [Bool])
     invariant every entry in waiting.items() {
       entry.node < node
         and is_eligible[entry.node]
+        and entry.size == sizes[entry.node]
         and entry.newly_covered == gain(entry.node, samples_of, end, [])
     }
 
@@ -137,18 +155,19 @@ fn Chooser.new(samples_of: [SampleSet], sample_count: Size, is_eligible: [Bool])
 
     proof counts_agree(covered, node, samples_of, end, [])
     if is_eligible[node] {
-      waiting.push(Pick { node: Node(node), newly_covered: covered.count_new(samples) }, is_better)
+      newly_covered = covered.count_new(samples)
+      waiting.push(Pick { node: Node(node), size: sizes[node], newly_covered }, is_better)
     }
   }
 
-  Chooser { samples_of, is_eligible, covered, waiting, picks: [] }
+  Chooser { samples_of, sizes, is_eligible, covered, waiting, picks: [] }
 }
 
 // Adds the best node that's left to the picks, and returns it.
 fn Chooser.pick_next(edit self) -> Pick? {
   spec end = (old @covered).capacity()
   claim identical(@samples_of, old @samples_of) and @is_eligible == old @is_eligible
-  claim @covered.capacity() == end
+  claim @sizes == old @sizes and @covered.capacity() == end
   claim (result is none) == ((old @waiting).size == 0)
   claim @picks == if result is some(pick) { old @picks + [pick] } else { old @picks }
 
@@ -157,7 +176,7 @@ fn Chooser.pick_next(edit self) -> Pick? {
   spec size = @waiting.size
   for corrected in 0..@waiting.size {
     invariant @waiting.size == size
-    invariant is_queue(@waiting.items(), @samples_of, end, @is_eligible, @picks)
+    invariant is_queue(@waiting.items(), @samples_of, end, @sizes, @is_eligible, @picks)
     invariant @waiting.items()
         .count(entry => entry.newly_covered != gain(entry.node, @samples_of, end, @picks))
       <= size - corrected
@@ -166,7 +185,7 @@ fn Chooser.pick_next(edit self) -> Pick? {
     newly_covered = @covered.count_new(@samples_of[first.node])
     proof counts_agree(@covered, first.node, @samples_of, end, @picks)
     if newly_covered == first.newly_covered { break }
-    @waiting.replace_first(Pick { node: first.node, newly_covered }, is_better)
+    @waiting.replace_first(Pick { ..first, newly_covered }, is_better)
   }
 
   spec queue = @waiting.items()
@@ -176,7 +195,7 @@ fn Chooser.pick_next(edit self) -> Pick? {
 
   best = try @waiting.pop(is_better)
   prove best.newly_covered == gain(best.node, @samples_of, end, @picks)
-  proof first_is_best(best, queue, @samples_of, end, @is_eligible, @picks)
+  proof first_is_best(best, queue, @samples_of, end, @sizes, @is_eligible, @picks)
   proof gains_only_fall(@samples_of, end, @picks, best)
   @covered.add_all(@samples_of[best.node])
   @picks.push(best)
@@ -184,7 +203,8 @@ fn Chooser.pick_next(edit self) -> Pick? {
 }
 
 fn is_better(a: Pick, b: Pick) -> Bool {
-  a.newly_covered > b.newly_covered or (a.newly_covered == b.newly_covered and a.node < b.node)
+  if a.newly_covered != b.newly_covered { return a.newly_covered > b.newly_covered }
+  if a.size != b.size { a.size > b.size } else { a.node < b.node }
 }
 
 // The claims are written in terms of these definitions, which are never compiled.
@@ -194,6 +214,7 @@ pub spec fn is_best(
   pick: Pick,
   samples_of: [SampleSet],
   end: Int,
+  sizes: [NodeSize],
   is_eligible: [Bool],
   earlier: [Pick],
 ) -> Bool {
@@ -202,9 +223,16 @@ pub spec fn is_best(
     and every rival in 0..samples_of.size {
       if is_left(rival, is_eligible, earlier) {
         gain(rival, samples_of, end, earlier) < pick.newly_covered
-          or (gain(rival, samples_of, end, earlier) == pick.newly_covered and rival >= pick.node)
+          or (gain(rival, samples_of, end, earlier) == pick.newly_covered
+            and wins_tie(pick.node, rival, sizes))
       }
     }
+}
+
+pub spec fn wins_tie(node: Int, rival: Int, sizes: [NodeSize]) -> Bool {
+  0 <= node < sizes.size
+    and 0 <= rival < sizes.size
+    and (sizes[node] > sizes[rival] or (sizes[node] == sizes[rival] and node <= rival))
 }
 
 // Whether no eligible node covers a new sample.

@@ -1,9 +1,18 @@
 import ./set_helpers { set_of }
 
-data Candidate { samples: List<u8>, is_eligible: Bool = true }
+// With so few sizes, ties between equal ones are common too.
+type FewPeople = u32 where it < 3
+data Candidate { samples: List<u8>, size: FewPeople = 1, is_eligible: Bool = true }
 
 fn picks_from(candidates: [Candidate], count: Size) -> List<Pick> {
-  choose(candidates.map(c => set_of(c.samples)), 256, candidates.map(c => c.is_eligible), count)
+  sizes = candidates.map(c => NodeSize(c.size))
+  choose(
+    candidates.map(c => set_of(c.samples)),
+    256,
+    sizes,
+    candidates.map(c => c.is_eligible),
+    count,
+  )
 }
 
 // The plain version counts every node's samples again for each pick.
@@ -14,9 +23,12 @@ fn plain_picks(candidates: [Candidate], count: Size) -> List<Pick> {
     for node, candidate in candidates {
       if not candidate.is_eligible or picks.any(pick => pick.node == node) { continue }
       newly_covered = Set.of(candidate.samples).difference(covered).size
-      if newly_covered > (best?.newly_covered else -1) {
-        best = Pick { node: Node(node), newly_covered }
+      if best is some(leader)
+          and (newly_covered, candidate.size) <= (leader.newly_covered, leader.size) {
+        continue
       }
+
+      best = Pick { node: Node(node), size: candidate.size, newly_covered }
     }
 
     pick = best else break
@@ -62,7 +74,8 @@ fn picks_until(rivals: [(Candidate, List<u8>)], limit: Size, needed: Int) -> (Li
   samples_of = rivals.map(rival => set_of(rival.0.samples))
   counted_of = rivals.map(rival => set_of(rival.1))
   quota = Quota { samples_of: counted_of, sample_count: 256, needed }
-  choose_until(samples_of, 256, rivals.map(rival => rival.0.is_eligible), limit, quota)
+  sizes = rivals.map(rival => NodeSize(rival.0.size))
+  choose_until(samples_of, 256, sizes, rivals.map(rival => rival.0.is_eligible), limit, quota)
 }
 
 test "the picks for a quota are the fewest of the plain version's that fill it" (
@@ -87,7 +100,8 @@ test "a quota counts a sample once, and is never filled by a pick that covers no
     (Candidate { samples: [1] }, [9, 10, 11]),
   ]
 
-  (first, second) = (Pick { node: 0, newly_covered: 2 }, Pick { node: 1, newly_covered: 1 })
+  first = Pick { node: 0, size: 1, newly_covered: 2 }
+  second = Pick { node: 1, size: 1, newly_covered: 1 }
   expect picks_until(rivals, 3, 0) == ([], true)
   expect picks_until(rivals, 3, 1) == ([first], true)
   expect picks_until(rivals, 1, 2) == ([first], false)

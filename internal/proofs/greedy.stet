@@ -13,12 +13,15 @@ spec fn is_queue(
   entries: [Pick],
   samples_of: [SampleSet],
   end: Int,
+  sizes: [NodeSize],
   is_eligible: [Bool],
   picks: [Pick],
 ) -> Bool {
-  is_heap(entries, is_better)
+  sizes.size == samples_of.size
+    and is_heap(entries, is_better)
     and (every entry in entries {
       entry.node < samples_of.size
+        and entry.size == sizes[entry.node]
         and entry.newly_covered >= gain(entry.node, samples_of, end, picks)
     })
     and every node in 0..samples_of.size {
@@ -50,14 +53,15 @@ proof fn first_is_best(
   entries: [Pick],
   samples_of: [SampleSet],
   end: Int,
+  sizes: [NodeSize],
   is_eligible: [Bool],
   picks: [Pick],
 ) {
-  require is_queue(entries, samples_of, end, is_eligible, picks), entries.has(first)
+  require is_queue(entries, samples_of, end, sizes, is_eligible, picks), entries.has(first)
   require every entry in entries { not is_better(entry, first) }
   require first.newly_covered == gain(first.node, samples_of, end, picks)
 
-  claim is_best(first, samples_of, end, is_eligible, picks)
+  claim is_best(first, samples_of, end, sizes, is_eligible, picks)
 }
 
 proof fn hits_add_up(quota: Quota, picks: [Pick], next: Pick) {

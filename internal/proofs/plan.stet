@@ -8,6 +8,7 @@ import ../sample_sets { SampleSet, block_size }
 spec fn is_best_pick(
   pick: greedy.Pick,
   earlier: [Int],
+  sizes: [NodeSize],
   is_eligible: [Bool],
   drawn: Samples,
 ) -> Bool {
@@ -15,7 +16,8 @@ spec fn is_best_pick(
     and every rival in 0..is_eligible.size {
       if is_eligible[rival] and not earlier.has(rival) {
         drawn.newly_covered(rival, earlier) < pick.newly_covered
-          or (drawn.newly_covered(rival, earlier) == pick.newly_covered and rival >= pick.node)
+          or (drawn.newly_covered(rival, earlier) == pick.newly_covered
+            and greedy.wins_tie(pick.node, rival, sizes))
       }
     }
 }
@@ -58,6 +60,7 @@ proof fn gains_agree(
 proof fn picks_are_best(
   picks: [greedy.Pick],
   samples_of: [SampleSet],
+  sizes: [NodeSize],
   is_eligible: [Bool],
   told: [Int],
   drawn: Samples,
@@ -68,11 +71,18 @@ proof fn picks_are_best(
   }
 
   require every at, pick in picks {
-    greedy.is_best(pick, samples_of, drawn.count.round_up(block_size), is_eligible, picks[..at])
+    greedy.is_best(
+      pick,
+      samples_of,
+      drawn.count.round_up(block_size),
+      sizes,
+      is_eligible,
+      picks[..at],
+    )
   }
 
   claim every at, pick in picks {
-    is_best_pick(pick, told + picks.map(each => Int(each.node))[..at], is_eligible, drawn)
+    is_best_pick(pick, told + picks.map(each => Int(each.node))[..at], sizes, is_eligible, drawn)
   } by {
     prove every node in 0..samples_of.size {
       if is_eligible[node] {
