@@ -482,6 +482,24 @@ test "a goal of 0 is met with no starters, even in an empty network" {
   }
 }
 
+test "a goal that's certain needs no more visits, and is met" {
+  town = school_town()
+  expect outcome(town.choose_for_goal(450, limit: 3, told: ["School", "Scouts"])) == ("", true)
+  expect outcome(town.choose_for_goal(80, limit: 3, told: ["Choir", "Scouts"])) == ("", true)
+  expect outcome(town.choose_for_goal(50, limit: 3, eligible: ["Scouts"])) == ("Scouts", true)
+}
+
+test "links of chance 1 make people certain, and each node counts once" {
+  var network = sure_network([("A", "B"), ("B", "C"), ("C", "A")])
+  network.add_node("D")
+  for seed in 0..200 {
+    options = Options { choosing_samples: 100, measuring_samples: 100, seed }
+    expect outcome(network.choose_for_goal(3, limit: 4, options: options)) == ("A", true)
+    expect outcome(network.choose_for_goal(4, limit: 4, options: options)) == ("A D", true)
+    expect outcome(network.choose_for_goal(4, 4, told: ["A", "B"], options: options)) == ("D", true)
+  }
+}
+
 test "a goal can be more people than 32 bits can count" {
   plan = ten_billion().choose_for_goal(6_500_000_000, limit: 10)
   expect plan.starters.size == 7 and plan.is_met
