@@ -10,6 +10,7 @@ part internal/proofs/goal, internal/proofs/plan
 
 import ./internal/audience { Audience, NodeSize }
 import ./internal/cascade { Link, Node, is_network }
+import ./internal/certain
 import ./internal/greedy
 import ./internal/interval
 import ./internal/sampling { SampleCount, Samples }
@@ -421,6 +422,17 @@ pub fn Network.choose_for_goal(
     is_enough = @comes_to(goal, told_nodes + @nodes_of(result.starters), options)
     total = result.reach.total
     result.is_met == (total.estimate >= F64(goal) or (is_enough and total.high >= F64(goal)))
+  }
+
+  // Once the people who are certain to hear come to the goal, no starter is added, and it's met.
+  claim if succeeds {
+    every at in 0..result.starters.size {
+      @certain_people(told_nodes + @nodes_of(result.starters)[..at]) < goal
+    }
+  }
+
+  claim if succeeds and @certain_people(told_nodes + @nodes_of(result.starters)) >= goal {
+    result.is_met
   }
 
   // I'm never promised more people than there are, or sent anywhere for a goal of 0.
@@ -901,6 +913,10 @@ spec fn Network.stopping_samples(self, options: Options) -> Samples {
     purpose: :stopping,
     count: min(options.choosing_samples, options.measuring_samples),
   }
+}
+
+spec fn Network.certain_people(self, nodes: [Int]) -> Int {
+  certain.people_from(nodes, @links_into, @sizes)
 }
 
 // Whether the nodes' share of the stopping samples is at least the goal's share of the people.

@@ -763,6 +763,18 @@ test "so is a round whose batches have several blocks" {
     == plain_round(tangle, network, network.names(), ["b"], 3, options)
 }
 
+// Spreads the news forward, by just the links that can't fail.
+fn plain_certain(arrows: [Arrow], people: [Text], names: [Text]) -> Int {
+  var heard = Set.of(names)
+  for _ in arrows {
+    for arrow in arrows {
+      if arrow.chance == 1.0 and heard.has(arrow.from) { heard.add(arrow.to) }
+    }
+  }
+
+  people.count(name => heard.has(name))
+}
+
 // Tries a round with one more starter at a time. The stopping samples have the even streams from
 // 2^33.
 fn plain_goal_plan(
@@ -781,6 +793,10 @@ fn plain_goal_plan(
   var round = plain_round(arrows, network, eligible, told, 0, options)
   loop {
     names = told + names_in_round(round)
+    if plain_certain(arrows, people, names) >= goal {
+      return GoalPlan { starters: round.starters, reach: round.reach, is_met: true }
+    }
+
     hits = stopping.count(sample => names.any(name => sample.has(name)))
     is_enough = hits * people.size >= goal * all
     count = round.starters.size
@@ -837,6 +853,27 @@ test "so is the plan for each goal in one network, close calls included" {
   for goal in 0..=52 {
     expect network.choose_for_goal(goal, limit, told, options: options)
       == plain_goal_plan(tangle, network, network.names(), told, goal, limit, options)
+  }
+}
+
+test "so is the plan for each goal where many links are certain" (
+  links: List<(Few, Few, Bool)>,
+  sizes: [Few; 5],
+  first_round: FewNodes,
+  seed: Int,
+) {
+  arrows = links.map(((from, to, is_sure)) => Arrow {
+    from: "{from}",
+    to: "{to}",
+    chance: if is_sure { 1.0 } else { 0.5 },
+  })
+
+  network = network_of(arrows, sizes_of(sizes))
+  told = first_round.map(n => "{n}")
+  options = Options { choosing_samples: 20, measuring_samples: 10, seed }
+  for goal in 0..=people_in(network).size {
+    expect network.choose_for_goal(goal, 5, told, options: options)
+      == plain_goal_plan(arrows, network, network.names(), told, goal, 5, options)
   }
 }
 
