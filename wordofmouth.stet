@@ -114,11 +114,15 @@ pub type Network {
   numbers: Map<Text, Node> = Map(),
   sizes: List<NodeSize> = [],
   links_into: List<List<Link>> = [],
+  // The links of chance 1 again, by where they start. Finding them for each plan would take a pass
+  // over every link.
+  sure_links_from: List<List<Node>> = [],
 }
   claim @numbers.size == @links_into.size
   claim @numbers.size == @sizes.size
   claim every node in 0..@numbers.size { @numbers.value_at(node) == node }
   claim is_network(@links_into)
+  claim certain.are_sure_links(@sure_links_from, @links_into)
 
 pub fn Network.new() -> Network {
   claim result.names().is_empty()
@@ -197,6 +201,7 @@ pub fn Network.add_link(edit self, from: Str, to: Str, chance: F64) fails Proble
   source = @find_or_add(from)
   target = @find_or_add(to)
   @links_into[target].push(Link { from: source, chance })
+  if chance == 1.0 { @sure_links_from[source].push(target) }
 }
 
 // Chooses `count` starters, and estimates their reach on fresh samples. If there's an `eligible`
@@ -806,6 +811,7 @@ fn Network.find_or_add(edit self, name: Str) -> Node {
   @numbers[name] = node
   @sizes.push(1)
   @links_into.push([])
+  @sure_links_from.push([])
   node
 }
 

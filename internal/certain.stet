@@ -1,8 +1,76 @@
 // The people who are certain to hear: those in some source nodes, and in all that these reach by
 // links of chance 1.
 
+part proofs/certain
+
 import ./audience { NodeSize }
-import ./cascade { Link }
+import ./cascade { Link, Node }
+
+// Counts them as sources are added. However many there are, it follows each link at most once.
+pub type Certain {
+  pub readonly links_into: [List<Link>],
+  pub readonly sizes: [NodeSize],
+  pub readonly sources: List<Node>,
+  pub readonly people: Int,
+  sure_links_from: [List<Node>],
+  is_counted: List<Bool>,
+}
+  claim @sizes.size == @links_into.size < 1 << 32 and @is_counted.size == @sizes.size
+  claim are_sure_links(@sure_links_from, @links_into)
+  claim every source in @sources { source < @sizes.size }
+  claim every node, is_set in @is_counted { is_set == hears(node, @sources, @links_into) }
+  claim @people == people_from(@sources, @links_into, @sizes)
+
+pub fn Certain.new(
+  links_into: [List<Link>],
+  sure_links_from: [List<Node>],
+  sizes: [NodeSize],
+  sources: [Node],
+) -> Certain {
+  proved require sizes.size == links_into.size < 1 << 32,
+    are_sure_links(sure_links_from, links_into)
+  proved require every source in sources { source < sizes.size }
+  claim identical(result.links_into, links_into) and result.sizes == sizes
+  claim result.sources == sources
+
+  is_counted = List.filled(sizes.size, false)
+  proof just_the_marked_hear(is_counted, [], links_into)
+  var certain = Certain { links_into, sizes, sources: [], people: 0, sure_links_from, is_counted }
+  for at, source in sources {
+    invariant identical(certain.links_into, links_into) and certain.sizes == sizes
+    invariant certain.sources == sources[..at]
+
+    certain.add(source)
+  }
+
+  certain
+}
+
+pub fn Certain.add(edit self, source: Node) {
+  proved require source < @sizes.size
+  claim terminates
+  claim identical(@links_into, old @links_into) and @sizes == old @sizes
+  claim @sources == old @sources + [source]
+
+  proof marks_still_hold(@is_counted, @sources, source, @links_into)
+  @sources.push(source)
+  var waiting: List<Node> = [source]
+  while waiting.pop() is some(node) {
+    decreases (@is_counted.count(is_set => not is_set), waiting.size)
+    invariant @is_counted.size == @sizes.size and @people == people_in(@is_counted, @sizes)
+    invariant is_partway(@is_counted, waiting, @sources, @links_into)
+
+    if @is_counted[node] { continue }
+    proof listeners_hear(node, @sources, @links_into)
+    prove every to in @sure_links_from[node] { is_sure_link(node, to, @links_into) }
+    proof one_more_node(@is_counted, node, @sizes)
+    @is_counted[node] = true
+    @people += @sizes[node]
+    waiting.extend(@sure_links_from[node])
+  }
+
+  proof just_the_marked_hear(@is_counted, @sources, @links_into)
+}
 
 // The claims are written in terms of these definitions, which are never compiled.
 
@@ -10,6 +78,15 @@ import ./cascade { Link }
 pub spec fn people_from(sources: [Int], links_into: [List<Link>], sizes: [NodeSize]) -> Int {
   range_list(0, sizes.size)
     .sum(node => if hears(node, sources, links_into) { Int(sizes[node]) } else { 0 })
+}
+
+// Whether each node's list has just the nodes that it tells with chance 1.
+pub spec fn are_sure_links(sure_links_from: [List<Node>], links_into: [List<Link>]) -> Bool {
+  sure_links_from.size == links_into.size and every from, listeners in sure_links_from {
+    every to: Int {
+      (any node in listeners { node == to }) == is_sure_link(from, to, links_into)
+    }
+  }
 }
 
 spec data Steps { count: Int }
