@@ -20,6 +20,7 @@
 13. A program that was written before there were sizes and told nodes still compiles, and gets the same answers for each seed. A new case in `Problem`, or a new field in a public record, would break it.
 14. A plan for a goal has just the starters, gains and figures that I'd get by asking for a round with that many starters.
 15. A plan for a goal never has more starters than my limit, or one that covers no new sample.
+16. Once the people who are certain to hear come to the goal, no starter is added, and it's met.
 
 ## Other rules
 - Names are compared exactly, so "Choir" and "choir" are two nodes.

@@ -10,7 +10,7 @@ part internal/proofs/goal, internal/proofs/plan
 
 import ./internal/audience { Audience, NodeSize }
 import ./internal/cascade { Link, Node, is_network }
-import ./internal/certain
+import ./internal/certain { Certain }
 import ./internal/greedy
 import ./internal/interval
 import ./internal/sampling { SampleCount, Samples }
@@ -426,7 +426,9 @@ pub fn Network.choose_for_goal(
   claim if succeeds and goal <= @sizes.sum() {
     is_enough = @comes_to(goal, told_nodes + @nodes_of(result.starters), options)
     total = result.reach.total
-    result.is_met == (total.estimate >= F64(goal) or (is_enough and total.high >= F64(goal)))
+    is_certain = @certain_people(told_nodes + @nodes_of(result.starters)) >= goal
+    result.is_met
+      == (is_certain or total.estimate >= F64(goal) or (is_enough and total.high >= F64(goal)))
   }
 
   // Once the people who are certain to hear come to the goal, no starter is added, and it's met.
@@ -465,7 +467,9 @@ pub fn Network.choose_for_goal(
   // Beyond 2^53, a goal above the number of people could round down to it.
   is_met = (reach.total.estimate >= F64(goal) or (is_enough and reach.total.high >= F64(goal)))
     and goal <= @sizes.sum(size => Int(size))
-  GoalPlan { starters, reach, is_met }
+  chosen = already + picks.map(pick => pick.node)
+  is_certain = Certain.new(@links_into, @sure_links_from, @sizes, chosen).people >= goal
+  GoalPlan { starters, reach, is_met: is_certain or is_met }
 }
 
 // Estimates the reach of starters that you've picked yourself. Naming one twice changes nothing.
@@ -583,9 +587,9 @@ fn Network.pick(
   picks
 }
 
-// Returns the picks, and whether they and the told nodes come to the goal on the stopping samples.
-// The choosing samples would flatter the picks, and stop too soon. Stopping by the measuring
-// samples would favor lucky totals, whose ranges would then miss too often.
+// Returns the picks, and whether they and the told nodes come to the goal, for certain or on the
+// stopping samples. The choosing samples would flatter the picks, and stop too soon. Stopping by
+// the measuring samples would favor lucky totals, whose ranges would then miss too often.
 fn Network.pick_for_goal(
   self,
   goal: Int,
@@ -627,7 +631,8 @@ fn Network.pick_for_goal(
     or result.0.size == limit
     or is_nothing_left(told + result.0.map(each => Int(each.node)), is_eligible, drawn)
 
-  if goal == 0 { return ([], true) }
+  sure = Certain.new(@links_into, @sure_links_from, @sizes, told)
+  if sure.people >= goal { return ([], true) }
   audience = Audience.of(@sizes)
   if audience.people == 0 { return ([], false) }
 
@@ -651,17 +656,18 @@ fn Network.pick_for_goal(
     sampling.gather(@links_into, audience, is_eligible, told, choosing_samples, seed, :choosing)
   counted_of =
     sampling.gather(@links_into, audience, is_eligible, told, stopping_samples, seed, :stopping)
+  spec start = sure
   quota = greedy.Quota { samples_of: counted_of, sample_count: stopping_samples, needed }
   (picks, is_enough) =
-    greedy.choose_until(samples_of, choosing_samples, @sizes, is_eligible, limit, quota)
+    greedy.choose_until(samples_of, choosing_samples, @sizes, is_eligible, limit, quota, sure, goal)
   proof picks_are_best(picks, samples_of, @sizes, is_eligible, told, drawn)
   proof nothing_is_left(picks, samples_of, is_eligible, told, drawn)
   prove every pick in picks { is_set_of(pick.node, counted_of, told, stopping) }
-  proof quota_is_goal(self, goal, picks, quota, told, options)
+  proof quota_is_goal(self, goal, picks, quota, start, told, options)
   prove every at in 0..picks.size {
     not @comes_to(goal, told + picks.map(each => Int(each.node))[..at], options)
   } by {
-    quota_is_goal(self, goal, picks[..at], quota, told, options)
+    quota_is_goal(self, goal, picks[..at], quota, start, told, options)
     prove picks[..at].map(each => Int(each.node)) == picks.map(each => Int(each.node))[..at]
   }
 
@@ -925,9 +931,11 @@ spec fn Network.certain_people(self, nodes: [Int]) -> Int {
   certain.people_from(nodes, @links_into, @sizes)
 }
 
-// Whether the nodes' share of the stopping samples is at least the goal's share of the people.
+// Whether enough people are certain to hear, or the nodes' share of the stopping samples is at
+// least the goal's share of the people.
 spec fn Network.comes_to(self, goal: Int, nodes: [Int], options: Options) -> Bool {
-  if goal == 0 or @sizes.sum() == 0 { return goal == 0 }
+  if @certain_people(nodes) >= goal { return true }
+  if @sizes.sum() == 0 { return false }
   drawn = @stopping_samples(options)
   drawn.covered(nodes) * @sizes.sum() >= goal * drawn.count
 }

@@ -4,6 +4,7 @@ part proofs/greedy
 
 import ./audience { NodeSize }
 import ./cascade { Node }
+import ./certain { Certain, people_from }
 import ./sample_sets { Covered, SampleSet, block_size }
 
 // A node, its size, and how many samples it covers that no earlier pick does.
@@ -50,8 +51,9 @@ pub fn choose(
 // picks need to cover.
 pub data Quota { samples_of: [SampleSet], sample_count: Size, needed: Int }
 
-// Returns the first of `choose`'s picks, and whether they fill the quota. It stops as soon as they
-// do, or at the limit, or when no node that's left covers a new sample.
+// Returns the first of `choose`'s picks, and whether they're enough. They are if they fill the
+// quota, or bring the people who are `certain` to hear up to the goal. It stops as soon as they're
+// enough, or at the limit, or when no node that's left covers a new sample.
 pub fn choose_until(
   samples_of: [SampleSet],
   sample_count: Size,
@@ -59,11 +61,14 @@ pub fn choose_until(
   is_eligible: [Bool],
   limit: Int,
   quota: Quota,
+  take certain: Certain,
+  goal: Int,
 ) -> (List<Pick>, Bool) {
   proved require is_eligible.size == samples_of.size, samples_of.size <= 1 << 32
   proved require sizes.size == samples_of.size
   proved require every samples in samples_of { samples.ends_by(sample_count.ceil_div(block_size)) }
   proved require limit >= 0, quota.samples_of.size == samples_of.size
+  proved require certain.sizes.size == samples_of.size
   proved require every samples in quota.samples_of {
     samples.ends_by(quota.sample_count.ceil_div(block_size))
   }
@@ -78,8 +83,9 @@ pub fn choose_until(
   claim every pick in result.0 { pick.newly_covered > 0 }
 
   // It stops no later than it has to, and no sooner.
-  claim every at in 0..result.0.size { quota.hits(result.0[..at]) < quota.needed }
-  claim result.1 == (quota.hits(result.0) >= quota.needed)
+  spec start = old certain
+  claim every at in 0..result.0.size { not are_enough(result.0[..at], quota, start, goal) }
+  claim result.1 == are_enough(result.0, quota, start, goal)
   claim result.1 or result.0.size == limit or is_exhausted(samples_of, end, is_eligible, result.0)
 
   var chooser = Chooser.new(samples_of, sample_count, sizes, is_eligible), picks = List<Pick>()
@@ -91,19 +97,22 @@ pub fn choose_until(
     invariant chooser.covered.capacity() == end and chooser.sizes == sizes
     invariant every pick in picks { pick.newly_covered > 0 }
     invariant covers(counted, quota.samples_of, quota_end, picks) and hits == quota.hits(picks)
-    invariant every at in 0..picks.size { quota.hits(picks[..at]) < quota.needed }
+    invariant identical(certain.links_into, start.links_into) and certain.sizes == start.sizes
+    invariant certain.sources == start.sources + picks.map(pick => Int(pick.node))
+    invariant every at in 0..picks.size { not are_enough(picks[..at], quota, start, goal) }
 
-    if hits >= quota.needed { break }
+    if hits >= quota.needed or certain.people >= goal { break }
     best = chooser.pick_next() else break
     if best.newly_covered == 0 { break }
     proof counts_agree(counted, best.node, quota.samples_of, quota_end, picks)
     proof hits_add_up(quota, picks, best)
     hits += counted.count_new(quota.samples_of[best.node])
     counted.add_all(quota.samples_of[best.node])
+    certain.add(best.node)
     picks.push(best)
   }
 
-  (picks, hits >= quota.needed)
+  (picks, hits >= quota.needed or certain.people >= goal)
 }
 
 // The picks so far, and the eligible nodes that are left.
@@ -245,6 +254,11 @@ pub spec fn is_exhausted(
   every node in 0..samples_of.size {
     if node < is_eligible.size and is_eligible[node] { gain(node, samples_of, end, picks) == 0 }
   }
+}
+
+pub spec fn are_enough(picks: [Pick], quota: Quota, start: Certain, goal: Int) -> Bool {
+  sources = start.sources + picks.map(pick => Int(pick.node))
+  quota.hits(picks) >= quota.needed or people_from(sources, start.links_into, start.sizes) >= goal
 }
 
 // The number of the quota's samples that the picks cover.

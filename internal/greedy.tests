@@ -1,3 +1,4 @@
+import ./cascade { Link }
 import ./set_helpers { set_of }
 
 // With so few sizes, ties between equal ones are common too.
@@ -69,13 +70,31 @@ test "a node that falls into a tie loses it to an earlier node" {
   expect picks == [(2, 4), (0, 1), (1, 1), (4, 0)]
 }
 
-// Each candidate comes with its samples in the quota.
-fn picks_until(rivals: [(Candidate, List<u8>)], limit: Size, needed: Int) -> (List<Pick>, Bool) {
+// Each candidate comes with its samples in the quota. There are no links, so the people who are
+// certain to hear are the picks' own.
+fn picks_until(
+  rivals: [(Candidate, List<u8>)],
+  limit: Size,
+  needed: Int,
+  goal: Int = Int.max_value(),
+) -> (List<Pick>, Bool) {
   samples_of = rivals.map(rival => set_of(rival.0.samples))
   counted_of = rivals.map(rival => set_of(rival.1))
   quota = Quota { samples_of: counted_of, sample_count: 256, needed }
   sizes = rivals.map(rival => NodeSize(rival.0.size))
-  choose_until(samples_of, 256, sizes, rivals.map(rival => rival.0.is_eligible), limit, quota)
+  links_into = List.filled(sizes.size, List<Link>())
+  sure_links_from = List.filled(sizes.size, List<Node>())
+  nobody = Certain.new(links_into, sure_links_from, sizes, [])
+  choose_until(
+    samples_of,
+    256,
+    sizes,
+    rivals.map(rival => rival.0.is_eligible),
+    limit,
+    quota,
+    nobody,
+    goal,
+  )
 }
 
 test "the picks for a quota are the fewest of the plain version's that fill it" (
@@ -91,6 +110,19 @@ test "the picks for a quota are the fewest of the plain version's that fill it" 
   }
 
   expect picks_until(rivals, limit, needed) == (expected, counted.size >= needed)
+}
+
+test "the picks also stop once enough people are certain, whatever the quota" {
+  rivals: List<(Candidate, List<u8>)> = [
+    (Candidate { samples: [1, 2], size: 2 }, []),
+    (Candidate { samples: [3], size: 1 }, []),
+    (Candidate { samples: [1], size: 2 }, [7]),
+  ]
+
+  for (goal, count, is_enough) in [(0, 0, true), (2, 1, true), (3, 2, true), (4, 2, false)] {
+    (picks, found) = picks_until(rivals, 3, 1, goal)
+    expect (picks.size, found) == (count, is_enough)
+  }
 }
 
 test "a quota counts a sample once, and is never filled by a pick that covers nothing new" {

@@ -122,12 +122,13 @@ proof fn hits_agree(picks: [greedy.Pick], quota: greedy.Quota, told: [Int], draw
     == 0
 }
 
-// Whether the picks fill the quota just when they come to the goal.
+// The picks are enough for the greedy choice just when they come to the goal.
 proof fn quota_is_goal(
   network: Network,
   goal: Int,
   picks: [greedy.Pick],
   quota: greedy.Quota,
+  start: Certain,
   told: [Int],
   options: Options,
 ) {
@@ -135,13 +136,16 @@ proof fn quota_is_goal(
 
   require goal > 0, options.are_valid(), network.sizes.sum() > 0, quota.sample_count == drawn.count
   require every pick in picks { is_set_of(pick.node, quota.samples_of, told, drawn) }
+  require identical(start.links_into, network.links_into), start.sizes == network.sizes
+  require start.sources == told
   require every hits in 0..=drawn.count {
     (hits >= quota.needed + drawn.covered(told))
       == (hits * network.sizes.sum() >= goal * drawn.count)
   }
 
   spec nodes = picks.map(pick => Int(pick.node))
-  claim (quota.hits(picks) >= quota.needed) == network.comes_to(goal, told + nodes, options)
+  claim greedy.are_enough(picks, quota, start, goal)
+    == network.comes_to(goal, told + nodes, options)
 
   hits_agree(picks, quota, told, drawn)
 }
