@@ -500,6 +500,23 @@ test "links of chance 1 make people certain, and each node counts once" {
   }
 }
 
+// Any n of these nodes reach exactly n people.
+fn unlinked(count: Size) -> Network {
+  var network = Network.new()
+  for n in 0..count { network.add_node("{n}") }
+  network
+}
+
+test "among a million, a plan doesn't give up with visits to spare" {
+  plan = unlinked(1_000_000).choose_for_goal(2000, limit: 5000)
+  expect (plan.starters.size, plan.is_met) == (2000, true)
+}
+
+test "among a million, one starter doesn't meet a goal of 10" {
+  plan = unlinked(1_000_000).choose_for_goal(10, limit: 1000)
+  expect (plan.starters.size, plan.is_met) == (10, true)
+}
+
 test "a goal can be more people than 32 bits can count" {
   plan = ten_billion().choose_for_goal(6_500_000_000, limit: 10)
   expect plan.starters.size == 7 and plan.is_met
