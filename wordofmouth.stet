@@ -425,10 +425,7 @@ pub fn Network.choose_for_goal(
 
   claim if succeeds and goal <= @sizes.sum() {
     is_enough = @comes_to(goal, told_nodes + @nodes_of(result.starters), options)
-    total = result.reach.total
-    is_certain = @certain_people(told_nodes + @nodes_of(result.starters)) >= goal
-    result.is_met
-      == (is_certain or total.estimate >= F64(goal) or (is_enough and total.high >= F64(goal)))
+    result.is_met == (is_enough or result.reach.total.low >= F64(goal))
   }
 
   // Once the people who are certain to hear come to the goal, no starter is added, and it's met.
@@ -440,6 +437,16 @@ pub fn Network.choose_for_goal(
 
   claim if succeeds and @certain_people(told_nodes + @nodes_of(result.starters)) >= goal {
     result.is_met
+  }
+
+  // A plan never gives up while another visit could help.
+  claim if succeeds and not result.is_met {
+    chosen = told_nodes + @nodes_of(result.starters)
+    result.starters.size == limit or every rival in 0..@numbers.size {
+      if is_allowed(@numbers.key_at(rival), eligible) {
+        @choosing_samples(options).newly_covered(rival, chosen) == 0
+      }
+    }
   }
 
   // I'm never promised more people than there are, or sent anywhere for a goal of 0.

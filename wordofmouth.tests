@@ -810,12 +810,9 @@ fn plain_goal_plan(
   var round = plain_round(arrows, network, eligible, told, 0, options)
   loop {
     names = told + names_in_round(round)
-    if plain_certain(arrows, people, names) >= goal {
-      return GoalPlan { starters: round.starters, reach: round.reach, is_met: true }
-    }
-
     hits = stopping.count(sample => names.any(name => sample.has(name)))
-    is_enough = hits * people.size >= goal * all
+    (low, _) = interval.for_chance(hits, all, options.confidence)
+    is_enough = plain_certain(arrows, people, names) >= goal or F64(people.size) * low >= F64(goal)
     count = round.starters.size
     if not is_enough and count < limit and count < left {
       next = plain_round(arrows, network, eligible, told, count + 1, options)
@@ -825,8 +822,8 @@ fn plain_goal_plan(
       }
     }
 
-    figure = if is_enough { round.reach.total.high } else { round.reach.total.estimate }
-    return GoalPlan { starters: round.starters, reach: round.reach, is_met: figure >= F64(goal) }
+    is_met = is_enough or round.reach.total.low >= F64(goal)
+    return GoalPlan { starters: round.starters, reach: round.reach, is_met }
   }
 }
 
@@ -909,6 +906,51 @@ test "the starters' luck in the choosing samples doesn't stop a plan early" {
 
   // The average is good to about 1.4. The whole range is below the goal about one time in 12.
   expect 94 * 50 <= starters <= 106 * 50 and met >= 40
+}
+
+// This goes by the true reach, and knows nothing of how a plan stops. By luck alone, each goal
+// would fail once in a trillion runs.
+test "in any small network, a goal that's met is truly reached" (
+  links: FewLinks,
+  sizes: [Few; 5],
+  first_round: FewNodes,
+  limit: SmallLimit,
+  choosing_samples: FewSamples,
+  measuring_samples: FewSamples,
+  seed: Int,
+) {
+  arrows = arrows_of(links)
+  network = network_of(arrows, sizes_of(sizes))
+  told = first_round.map(n => "{n}")
+  options = Options { choosing_samples, measuring_samples, confidence: 1.0 - 1e-12, seed }
+  for goal in 0..=people_in(network).size + 1 {
+    plan = network.choose_for_goal(goal, limit, told, options: options)
+    truth = true_reach(arrows, told + plan.starters.map(starter => starter.name), sizes_of(sizes))
+    expect not plan.is_met or truth > F64(goal) - 1e-9
+  }
+}
+
+test "a plan is met yet truly short no more often than the confidence allows" {
+  // Each leader has no people, and reaches 500 on average, so nobody is ever certain to hear. The
+  // goal is one person beyond ten leaders, which is as close as a call can be. At a limit of 10
+  // only "met" can be wrong, and at 20 so can the place where it stops.
+  var network = Network.new()
+  for n in 0..20 {
+    network.add_link("leader {n}", "group {n}", 0.5)
+    network.set_size("leader {n}", 0)
+    network.set_size("group {n}", 1000)
+  }
+
+  leaders = network.names().filter(name => name.starts_with("leader"))
+  (confidence, limit) = (each(0.5, 0.8, 0.95, 0.99), each(10, 20))
+  var wrong = 0
+  for seed in 0..1000 {
+    options = Options { choosing_samples: 300, measuring_samples: 300, confidence, seed }
+    plan = network.choose_for_goal(5001, limit, eligible: leaders, options: options)
+    if plan.is_met and plan.starters.size <= 10 { wrong += 1 }
+  }
+
+  expect F64(wrong) <= 1000.0 * (1.0 - confidence)
 }
 
 test "stopping at a goal doesn't make the total's range miss more often than it may" {
