@@ -1,8 +1,7 @@
 # Notes
 
 ## Open questions
-- **Should a plan for a goal stop by the very total that it reports?** It doesn't, since that would break rules 5 and 6: a plan would tend to end on a lucky total, and a 95% range could hold only 93.5% of the time. A third set of samples decides when to stop. So in a close call, the reported total can be a little below the goal, or a round with fewer starters can report enough.
-- **Is the goal met when a plan stopped for it, but the total's estimate then comes out a little below?** Today it is, unless the total's whole range is below the goal (README.md, Goals). Going by the estimate alone, about half of the plans in a large network would be "not met" with most of their limit unused.
+There are none.
 
 ## Rules that must always hold
 1. Each starter covers the most still-uncovered samples of any eligible node that's left. A tie goes to the larger node, and between equal sizes to the one that was added first. That's so even where the tied nodes cover nothing.
@@ -21,6 +20,8 @@
 14. A plan for a goal has just the starters, gains and figures that I'd get by asking for a round with that many starters.
 15. A plan for a goal never has more starters than my limit, or one that covers no new sample.
 16. Once the people who are certain to hear come to the goal, no starter is added, and it's met.
+17. A plan for a goal that isn't met is at my limit, or has no eligible node left that covers a new sample.
+18. At a confidence of 0.95, a plan is met yet truly short at most 1 time in 20, and likewise for other confidences.
 
 ## Other rules
 - Names are compared exactly, so "Choir" and "choir" are two nodes.

@@ -67,11 +67,14 @@ A call fails with a `Problem` for an unknown name, a number that's out of range,
 | `seed` | 0 | Which samples are drawn. The same input and seed give the same answer. |
 
 ## Goals
-A plan for a goal is just the round with that many starters. It stops as soon as it comes to the goal, counting the people whom the told nodes reach, so it may need no starters. It also stops at your limit, or when no eligible node that's left covers a new sample. Falling short isn't a refusal, so look at `is_met`.
+A plan for a goal is just the round with that many starters. The people whom the told nodes reach count toward the goal, so it may need no starters. It stops for its goal as soon as either of these is so:
 
-A plan that stopped by the total it reports would tend to end on a lucky one, and its range would miss too often. So a third set of samples decides when to stop, and **in a close call, the total's estimate can come out below a goal that's met**. The goal is met if that estimate comes to it, or if the stopping samples and the top of the total's range both do. Luck can also make a plan a little longer than it needs to be, or make it stop early with its whole range below the goal, which then isn't met. That last happens about one time in 12 where each starter adds very little, and more often with fewer choosing samples than measuring ones.
+- **The people who are certain to hear come to the goal.** They're those in the told nodes, the starters, and all that these reach by links of chance 1. Each node counts once.
+- **The stopping samples show it at your confidence:** the low end of their error range comes to the goal. They're a third set, since a plan that stopped by the total it reports would tend to end on a lucky one, and its range would miss too often.
 
-There are as many stopping samples as the smaller of the two sample counts. So raise both for a closer stop, above all if the goal is a tiny part of the audience.
+The goal is then met, whatever the reported total says, so **the total's estimate can be below a goal that's met**. A plan also stops at your limit, or when no eligible node that's left covers a new sample. It's then met only if the total's whole range is at or above the goal. Falling short isn't a refusal, so look at `is_met`.
+
+At a confidence of 0.95, a plan is met yet truly short at most 1 time in 20, and likewise for other confidences. So **in a close call a plan leans to more visits, or at your limit to "not met"**. There are as many stopping samples as the smaller of the two sample counts. Raise both for a closer stop, above all if the goal is a tiny part of the audience.
 
 ## How it works
 A *sample* is a random target, and everyone whose news would have reached it. The target is the node of a random person, so it's drawn exactly in proportion to size. The sample is found by following links backward from the target, and trying each one once. A node that's in many samples reaches many targets, so each starter is the eligible node that covers the most samples that the told nodes and the earlier starters don't. A tie goes to the larger node, and between equal sizes to the one that was added first, even where the tied nodes cover nothing. **Size is only a guess at who adds more**: the larger node's people may be sure to hear anyway, and the smaller may have better links. The greedy choice is good, but it isn't always the best possible set.

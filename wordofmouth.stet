@@ -61,8 +61,9 @@ pub data RoundPlan { starters: List<Starter>, reach: RoundReach }
 pub data GoalPlan {
   starters: List<Starter>,
   reach: RoundReach,
-  // Whether the total's estimate comes to the goal. Other samples decide when to stop, so it can
-  // come out a little short by luck. If they came to the goal, the top of the range only has to.
+  // Whether the goal is certain, or the low end of an error range comes to it. That can be the
+  // range of the samples that decide when to stop, so the total's estimate can come out below a met
+  // goal.
   is_met: Bool,
 }
 
@@ -363,8 +364,9 @@ pub fn Network.choose_round(
   RoundPlan { starters, reach }
 }
 
-// Chooses starters as for a round, until they and the `told` nodes reach `goal` people. It also
-// stops at `limit` starters, or when no eligible node that's left covers a new sample.
+// Chooses starters as for a round, until they and the `told` nodes reach `goal` people, for certain
+// or at the options' confidence. It also stops at `limit` starters, or when no eligible node that's
+// left covers a new sample.
 pub fn Network.choose_for_goal(
   self,
   goal: Int,
@@ -469,14 +471,11 @@ pub fn Network.choose_for_goal(
 
   prove told_nodes + @nodes_of(starters) == already + picks.map(pick => Int(pick.node))
   proof is_the_round(self, RoundPlan { starters, reach }, told, eligible, options)
-  proof never_negative(self, reach.total, told_nodes + @nodes_of(starters), options)
+  proof certain.is_within_audience(told_nodes + @nodes_of(starters), @links_into, @sizes)
 
-  // Beyond 2^53, a goal above the number of people could round down to it.
-  is_met = (reach.total.estimate >= F64(goal) or (is_enough and reach.total.high >= F64(goal)))
-    and goal <= @sizes.sum(size => Int(size))
-  chosen = already + picks.map(pick => pick.node)
-  is_certain = Certain.new(@links_into, @sure_links_from, @sizes, chosen).people >= goal
-  GoalPlan { starters, reach, is_met: is_certain or is_met }
+  // A range never ends above the number of people, but beyond 2^53 a goal could round down to it.
+  is_measured = reach.total.low >= F64(goal) and goal <= @sizes.sum(size => Int(size))
+  GoalPlan { starters, reach, is_met: is_enough or is_measured }
 }
 
 // Estimates the reach of starters that you've picked yourself. Naming one twice changes nothing.
@@ -645,9 +644,9 @@ fn Network.pick_for_goal(
 
   // The stopping samples are counted once for the told nodes, and gathered once. With no more of
   // them than of either other kind, that takes no longer than the rest of the plan.
-  Options { choosing_samples, measuring_samples, seed, .. } = options
+  Options { choosing_samples, measuring_samples, confidence, seed } = options
   stopping_samples = min(choosing_samples, measuring_samples)
-  var needed = hits_for(goal, audience.people, stopping_samples)
+  var needed = hits_for(goal, audience.people, stopping_samples, confidence)
   if not told.is_empty() {
     counts = sampling.measure(@links_into, audience, told, stopping_samples, seed, :stopping)
     prove every end in 0..=counts.size { 0 <= counts[..end].sum() <= stopping_samples }
@@ -656,7 +655,8 @@ fn Network.pick_for_goal(
 
   spec stopping = @stopping_samples(options)
   proof parts_add_up(stopping, [], told)
-  prove needed + stopping.covered(told) == hits_for(goal, audience.people, stopping_samples)
+  prove needed + stopping.covered(told)
+    == hits_for(goal, audience.people, stopping_samples, confidence)
   prove (needed <= 0) == @comes_to(goal, told, options)
   if needed <= 0 or limit == 0 or not is_eligible.has(true) { return ([], needed <= 0) }
   samples_of =
@@ -681,15 +681,14 @@ fn Network.pick_for_goal(
   (picks, is_enough)
 }
 
-// Returns the fewest samples whose share of the people comes to the goal. It's more than there are
-// if the goal is above the number of people.
-fn hits_for(goal: Int, people: Int, samples: SampleCount) -> Int {
-  proved require goal >= 0 and people > 0
-  claim 0 <= result <= samples + 1
-  claim every hits in 0..=samples { (hits >= result) == (hits * people >= goal * samples) }
+// Returns the fewest samples for which the low end of the range comes to the goal. It's more than
+// there are if none are enough.
+fn hits_for(goal: Int, people: Int, samples: SampleCount, confidence: F64) -> Int {
+  claim 1 <= result <= samples + 1
+  claim if goal >= people { result > samples }
 
-  if goal > people { return samples + 1 }
-  Int(samples).mul_div(goal, people, :ceiling) else never
+  if goal >= people { return samples + 1 }
+  interval.hits_to_show(F64(goal) / F64(people), samples, confidence)
 }
 
 // Names the picks, and measures them.
@@ -938,13 +937,15 @@ spec fn Network.certain_people(self, nodes: [Int]) -> Int {
   certain.people_from(nodes, @links_into, @sizes)
 }
 
-// Whether enough people are certain to hear, or the nodes' share of the stopping samples is at
-// least the goal's share of the people.
+// Whether enough people are certain to hear, or enough of the stopping samples show it.
 spec fn Network.comes_to(self, goal: Int, nodes: [Int], options: Options) -> Bool {
   if @certain_people(nodes) >= goal { return true }
-  if @sizes.sum() == 0 { return false }
+  if not (options.are_valid() and 0 < goal <= Int.max_value() and 0 < @sizes.sum() <= 1 << 62) {
+    return false
+  }
+
   drawn = @stopping_samples(options)
-  drawn.covered(nodes) * @sizes.sum() >= goal * drawn.count
+  drawn.covered(nodes) >= hits_for(goal, @sizes.sum(), drawn.count, options.confidence)
 }
 
 // The same share of the people as these hits are of the measuring samples.

@@ -532,13 +532,17 @@ test "a bad goal, limit, name or option is refused, even if no starter is needed
   expect town.choose_for_goal(0, limit: 0, options: options) fails :bad_sample_count(0)
 }
 
-test "a goal's share of the samples is rounded up, and is exact however large the counts are" {
-  expect hits_for(1, 3, 100) == 34 and hits_for(29, 100, 100) == 29
+test "a goal takes more than its share of the samples, however large the counts are" {
+  // The low ends for 42 and 43 hits in 100 are 0.322 and 0.331.
+  expect hits_for(33, 100, 100, 0.95) == 43
   (people, samples) = (1 << 61, 1 << 32)
-  expect hits_for(1, people, samples) == 1
-  expect hits_for(people / 2 + 1, people, samples) == samples / 2 + 1
-  expect hits_for(people, people, samples) == samples
-  expect hits_for(people + 1, people, samples) == samples + 1
+  expect hits_for(1, people, samples, 0.95) == 1
+
+  // The standard error is 32,768 hits, and the range reaches 1.96 of those to each side.
+  expect hits_for(people / 2, people, samples, 0.95) - samples / 2 is 64_223..=64_227
+  for goal in [people - 1, people, people + 1] {
+    expect hits_for(goal, people, samples, 0.95) == samples + 1
+  }
 }
 
 type Few = Int where 0 <= it < 5
@@ -894,8 +898,7 @@ test "so is the plan for each goal where many links are certain" (
 test "the starters' luck in the choosing samples doesn't stop a plan early" {
   // Nodes with no links reach just themselves, so it takes 100. On the samples that chose them,
   // about 30 would seem to be enough.
-  var network = Network.new()
-  for n in 0..1000 { network.add_node("{n}") }
+  network = unlinked(1000)
   var starters = 0, met = 0
   for seed in 0..50 {
     options = Options { choosing_samples: 1000, measuring_samples: 1000, seed }
@@ -904,8 +907,8 @@ test "the starters' luck in the choosing samples doesn't stop a plan early" {
     if plan.is_met { met += 1 }
   }
 
-  // The average is good to about 1.4. The whole range is below the goal about one time in 12.
-  expect 94 * 50 <= starters <= 106 * 50 and met >= 40
+  // 100 are certain to be enough, and luck stops a plan a little sooner one time in 40.
+  expect 99 * 50 <= starters <= 100 * 50 and met == 50
 }
 
 // This goes by the true reach, and knows nothing of how a plan stops. By luck alone, each goal
@@ -954,14 +957,17 @@ test "a plan is met yet truly short no more often than the confidence allows" {
 }
 
 test "stopping at a goal doesn't make the total's range miss more often than it may" {
-  // The goal is just above what the told node reaches. A plan that stopped by its own total would
-  // keep each lucky one, and measure again after the others. Its range would miss 55% of the time.
-  network = network_of([], Map.of_pairs([("told", 10), ("next", 90), ("rest", 100)]))
+  // Each goal is a little above what the told node reaches. A plan that stopped by its own total
+  // would keep each lucky one, and measure again after the others. Its range would miss 55% of the
+  // time, for the first goal if it went by the low end, and for the second if it went by the
+  // estimate.
+  network = network_of([], Map.of_pairs([("told", 1000), ("next", 9000), ("rest", 10_000)]))
+  goal = each(1001, 1300)
   var misses = 0
   for seed in 0..2000 {
     options = Options { choosing_samples: 200, measuring_samples: 200, confidence: 0.5, seed }
-    plan = network.choose_for_goal(13, 1, ["told"], ["next"], options)
-    truth = if plan.starters.is_empty() { 10.0 } else { 100.0 }
+    plan = network.choose_for_goal(goal, 1, ["told"], ["next"], options)
+    truth = if plan.starters.is_empty() { 1000.0 } else { 10_000.0 }
     if not plan.reach.total.low <= truth <= plan.reach.total.high { misses += 1 }
   }
 

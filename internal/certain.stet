@@ -72,6 +72,12 @@ pub fn Certain.add(edit self, source: Node) {
   proof just_the_marked_hear(@is_counted, @sources, @links_into)
 }
 
+pub proof fn is_within_audience(sources: [Int], links_into: [List<Link>], sizes: [NodeSize]) {
+  claim 0 <= people_from(sources, links_into, sizes) <= sizes.sum()
+
+  prove range_list(0, sizes.size).sum(node => Int(sizes[node])) == sizes.sum()
+}
+
 // The claims are written in terms of these definitions, which are never compiled.
 
 // The number of people who are certain to hear from the sources. Each node counts once.

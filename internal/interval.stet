@@ -10,6 +10,29 @@ pub fn for_chance(hits: Size, trials: Size, confidence: F64) -> (F64, F64) {
   (lowest_chance(hits, trials, risk), 1.0 - lowest_chance(trials - hits, trials, risk))
 }
 
+// Returns the fewest hits for which the low end of the range comes to this chance, which is more
+// than 0. It's one more than the trials if none are enough.
+pub fn hits_to_show(chance: F64, trials: Size, confidence: F64) -> Int {
+  claim 1 <= result <= trials + 1
+
+  risk = (1.0 - confidence) / 2.0
+  var too_few = 0, enough = trials + 1
+  while enough - too_few > 1 {
+    decreases enough - too_few
+
+    // This is the test that `lowest_chance` makes at each halving. Finding each low end in full
+    // would take longer than all the sampling in a small network.
+    hits = (too_few + enough) / 2
+    if chance < F64(hits) / F64(trials) and upper_tail(hits, trials, chance) < risk {
+      enough = hits
+    } else {
+      too_few = hits
+    }
+  }
+
+  enough
+}
+
 // Returns the chance below which this many hits, or more, would come less often than `risk`.
 fn lowest_chance(hits: Size, trials: Size, risk: F64) -> F64 {
   require hits <= trials

@@ -85,6 +85,23 @@ test "rare hits among the most trials allowed still give the right range" {
   expect is_near(low * F64(trials), fewest, 1e-4) and is_near(high * F64(trials), most, 1e-4)
 }
 
+test "the hits that show a chance are the fewest whose low end comes to it" (
+  share: u16,
+  more: u16,
+) {
+  trials = each(1, 2, 3, 100, Int(more) + 1)
+  chance = (F64(share) + 0.7) / 65_536.0
+  confidence = each(1e-300, 0.5, 0.95, 1.0 - F64.epsilon() / 2.0)
+  hits = hits_to_show(chance, trials, confidence)
+  expect hits > trials or for_chance(hits, trials, confidence).0 >= chance
+  expect for_chance(hits - 1, trials, confidence).0 < chance
+}
+
+test "more hits never lower the low end, so any more show that chance too" {
+  (trials, confidence) = (each(1, 7, 1000), each(1e-300, 0.5, 0.95, 1.0 - F64.epsilon() / 2.0))
+  expect List.filled_by(trials + 1, hits => for_chance(hits, trials, confidence).0).is_sorted()
+}
+
 fn is_near(found: F64, expected: F64, share: F64) -> Bool {
   (found - expected).abs() <= share * expected
 }

@@ -138,16 +138,16 @@ proof fn quota_is_goal(
   require every pick in picks { is_set_of(pick.node, quota.samples_of, told, drawn) }
   require identical(start.links_into, network.links_into), start.sizes == network.sizes
   require start.sources == told
-  require every hits in 0..=drawn.count {
-    (hits >= quota.needed + drawn.covered(told))
-      == (hits * network.sizes.sum() >= goal * drawn.count)
-  }
+  require goal <= Int.max_value(), network.sizes.sum() <= 1 << 62
+  require quota.needed + drawn.covered(told)
+    == hits_for(goal, network.sizes.sum(), drawn.count, options.confidence)
 
   spec nodes = picks.map(pick => Int(pick.node))
   claim greedy.are_enough(picks, quota, start, goal)
     == network.comes_to(goal, told + nodes, options)
 
   hits_agree(picks, quota, told, drawn)
+  parts_add_up(drawn, nodes, told)
 }
 
 proof fn nothing_is_left(
@@ -177,12 +177,4 @@ proof fn nothing_is_left(
   } by {
     if is_eligible[node] { gains_agree(node, picks, samples_of, told, drawn) }
   }
-}
-
-proof fn never_negative(network: Network, reach: Reach, nodes: [Int], options: Options) {
-  require network.is_reach(reach, nodes, options)
-
-  claim reach.estimate >= 0.0
-
-  prove 0 <= network.sizes.sum() <= 1 << 62
 }
