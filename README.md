@@ -76,6 +76,8 @@ The goal is then met, whatever the reported total says, so **the total's estimat
 
 At a confidence of 0.95, a plan is met yet truly short at most 1 time in 20, and likewise for other confidences. So **in a close call a plan leans to more visits, or at your limit to "not met"**. There are as many stopping samples as the smaller of the two sample counts. Raise both for a closer stop, above all if the goal is a tiny part of the audience.
 
+A plan has no more starters than choosing samples, since each has to cover a new one. So **"not met" with visits to spare may only mean that you need more `choosing_samples`**. Among a million unlinked people, a goal of 200,000 stops at 95,143 starters, and it's met with a million choosing samples.
+
 ## How it works
 A *sample* is a random target, and everyone whose news would have reached it. The target is the node of a random person, so it's drawn exactly in proportion to size. The sample is found by following links backward from the target, and trying each one once. A node that's in many samples reaches many targets, so each starter is the eligible node that covers the most samples that the told nodes and the earlier starters don't. A tie goes to the larger node, and between equal sizes to the one that was added first, even where the tied nodes cover nothing. **Size is only a guess at who adds more**: the larger node's people may be sure to hear anyway, and the smaller may have better links. The greedy choice is good, but it isn't always the best possible set.
 

@@ -517,6 +517,29 @@ test "among a million, one starter doesn't meet a goal of 10" {
   expect (plan.starters.size, plan.is_met) == (10, true)
 }
 
+test "a plan has no more starters than choosing samples, so it can take more of those" {
+  network = unlinked(1_000_000)
+  short = network.choose_for_goal(200_000, limit: 1_000_000)
+  expect (short.starters.size, short.is_met) == (95_143, false)
+
+  options = Options { choosing_samples: 1_000_000 }
+  enough = network.choose_for_goal(200_000, limit: 1_000_000, options: options)
+  expect enough.is_met and enough.starters.size <= 200_000
+}
+
+test "the samples can show a goal that isn't certain, and a close call at the limit isn't met" {
+  town = school_town()
+  expect outcome(town.choose_for_goal(430, limit: 3)) == ("School", true)
+  expect outcome(town.choose_for_goal(445, limit: 1)) == ("School", false)
+}
+
+test "a goal that the stopping samples can't show is met if the total's whole range is above it" {
+  options = Options { choosing_samples: 100, measuring_samples: 1_000_000 }
+  plan = school_town().choose_for_goal(438, limit: 1, options: options)
+  expect outcome(plan) == ("School", true)
+  expect (plan.reach.total.low.to_fixed(1), plan.reach.total.high.to_fixed(1)) == ("439.7", "440.2")
+}
+
 test "a goal can be more people than 32 bits can count" {
   plan = ten_billion().choose_for_goal(6_500_000_000, limit: 10)
   expect plan.starters.size == 7 and plan.is_met
