@@ -52,24 +52,54 @@ pub fn Certain.add(edit self, source: Node) {
   claim identical(@links_into, old @links_into) and @sizes == old @sizes
   claim @sources == old @sources + [source]
 
-  proof marks_still_hold(@is_counted, @sources, source, @links_into)
+  proof one_more_source(@is_counted, @sources, source, @links_into)
   @sources.push(source)
-  var waiting: List<Node> = [source]
-  while waiting.pop() is some(node) {
-    decreases (@is_counted.count(is_set => not is_set), waiting.size)
+  var waiting = List<Node>()
+  count_new([source], @sizes, edit @is_counted, edit @people, edit waiting)
+
+  // A node only waits once, so there's at most one pass for each.
+  for done in 0..@sizes.size {
     invariant @is_counted.size == @sizes.size and @people == people_in(@is_counted, @sizes)
+    invariant done + waiting.size + @is_counted.count(is_set => not is_set) <= @sizes.size
     invariant is_partway(@is_counted, waiting, @sources, @links_into)
 
-    if @is_counted[node] { continue }
+    node = waiting.pop() else break
     proof listeners_hear(node, @sources, @links_into)
     prove every to in @sure_links_from[node] { is_sure_link(node, to, @links_into) }
-    proof one_more_node(@is_counted, node, @sizes)
-    @is_counted[node] = true
-    @people += @sizes[node]
-    waiting.extend(@sure_links_from[node])
+    count_new(@sure_links_from[node], @sizes, edit @is_counted, edit @people, edit waiting)
   }
 
   proof just_the_marked_hear(@is_counted, @sources, @links_into)
+}
+
+// Counts those of the nodes that aren't counted yet, and has them wait for their links to be
+// followed.
+fn count_new(
+  nodes: [Node],
+  sizes: [NodeSize],
+  edit is_counted: [Bool],
+  edit people: Int,
+  edit waiting: List<Node>,
+) {
+  proved require is_counted.size == sizes.size < 1 << 32, people == people_in(is_counted, sizes)
+  proved require every node in nodes { node < sizes.size }
+  claim people == people_in(is_counted, sizes)
+  claim waiting.size + is_counted.count(is_set => not is_set)
+    == (old waiting).size + (old is_counted).count(is_set => not is_set)
+  claim are_added(nodes, old is_counted, old waiting, is_counted, waiting)
+
+  for at, node in nodes {
+    invariant people == people_in(is_counted, sizes)
+    invariant waiting.size + is_counted.count(is_set => not is_set)
+      == (old waiting).size + (old is_counted).count(is_set => not is_set)
+    invariant are_added(nodes[..at], old is_counted, old waiting, is_counted, waiting)
+
+    if is_counted[node] { continue }
+    proof one_more_node(is_counted, node, sizes)
+    is_counted[node] = true
+    people += sizes[node]
+    waiting.push(node)
+  }
 }
 
 pub proof fn is_within_audience(sources: [Int], links_into: [List<Link>], sizes: [NodeSize]) {

@@ -7,7 +7,7 @@ spec fn people_in(is_marked: [Bool], sizes: [NodeSize]) -> Int {
     .sum(node => if is_marked.get(node) == true { Int(sizes[node]) } else { 0 })
 }
 
-// Whether all that's been found is certain, and nothing that it leads to has been forgotten.
+// Whether all that's marked is certain, and only the waiting nodes have links left to follow.
 spec fn is_partway(
   is_marked: [Bool],
   waiting: [Int],
@@ -15,22 +15,35 @@ spec fn is_partway(
   links_into: [List<Link>],
 ) -> Bool {
   is_marked.size == links_into.size
-    and (every node in waiting {
-      0 <= node < is_marked.size and hears(node, sources, links_into)
-    })
+    and (every node in waiting { 0 <= node < is_marked.size and is_marked[node] })
+    and (every node in sources { 0 <= node < is_marked.size and is_marked[node] })
     and (every node, is_set in is_marked {
       if is_set { hears(node, sources, links_into) }
-    })
-    and (every node in sources {
-      0 <= node < is_marked.size and (is_marked[node] or waiting.has(node))
     })
     and every from in 0..is_marked.size {
       every to in 0..is_marked.size {
         if is_marked[from] and is_sure_link(from, to, links_into) {
-          is_marked[to] or waiting.has(to)
+          is_marked[to] or waiting.has(from)
         }
       }
     }
+}
+
+// Whether the nodes have been marked, and those that weren't before have joined the waiting ones.
+spec fn are_added(
+  nodes: [Int],
+  was_marked: [Bool],
+  waited: [Int],
+  is_marked: [Bool],
+  waiting: [Int],
+) -> Bool {
+  is_marked.size == was_marked.size
+    and (every node, is_set in is_marked { is_set == (was_marked[node] or nodes.has(node)) })
+    and (every node, is_set in is_marked {
+      if is_set and not was_marked[node] { waiting.has(node) }
+    })
+    and (every node in waited { waiting.has(node) })
+    and every node in waiting { waited.has(node) or nodes.has(node) }
 }
 
 proof fn hears_by(steps: Steps, node: Int, sources: [Int], links_into: [List<Link>]) {
@@ -82,17 +95,16 @@ proof fn listeners_hear(from: Int, sources: [Int], links_into: [List<Link>]) {
   }
 }
 
-proof fn marks_still_hold(
-  is_marked: [Bool],
-  sources: [Int],
-  source: Int,
-  links_into: [List<Link>],
-) {
+proof fn one_more_source(is_marked: [Bool], sources: [Int], source: Int, links_into: [List<Link>]) {
   require is_marked.size == links_into.size, 0 <= source < is_marked.size
   require every node in sources { 0 <= node < is_marked.size }
   require every node, is_set in is_marked { is_set == hears(node, sources, links_into) }
 
-  claim is_partway(is_marked, [source], sources + [source], links_into)
+  claim is_partway(is_marked, [], sources, links_into)
+  claim hears(source, sources + [source], links_into)
+  claim every node, is_set in is_marked {
+    if is_set { hears(node, sources + [source], links_into) }
+  }
 
   hears_by(Steps { count: 0 }, source, sources + [source], links_into)
   prove every node in sources { hears(node, sources, links_into) } by {
