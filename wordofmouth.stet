@@ -637,8 +637,7 @@ fn Network.pick_for_goal(
     or result.0.size == limit
     or is_nothing_left(told + result.0.map(each => Int(each.node)), is_eligible, drawn)
 
-  sure = Certain.new(@links_into, @sure_links_from, @sizes, told)
-  if sure.people >= goal { return ([], true) }
+  if goal == 0 { return ([], true) }
   audience = Audience.of(@sizes)
   if audience.people == 0 { return ([], false) }
 
@@ -657,8 +656,13 @@ fn Network.pick_for_goal(
   proof parts_add_up(stopping, [], told)
   prove needed + stopping.covered(told)
     == hits_for(goal, audience.people, stopping_samples, confidence)
-  prove (needed <= 0) == @comes_to(goal, told, options)
-  if needed <= 0 or limit == 0 or not is_eligible.has(true) { return ([], needed <= 0) }
+  if needed <= 0 { return ([], true) }
+
+  // This comes second, since it can take far longer where the told nodes have many certain links.
+  sure = Certain.new(@links_into, @sure_links_from, @sizes, told)
+  prove (sure.people >= goal) == @comes_to(goal, told, options)
+  if sure.people >= goal { return ([], true) }
+  if limit == 0 or not is_eligible.has(true) { return ([], false) }
   samples_of =
     sampling.gather(@links_into, audience, is_eligible, told, choosing_samples, seed, :choosing)
   counted_of =
