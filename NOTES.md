@@ -29,6 +29,7 @@ There are none.
 - A size that's refused changes nothing. If the name is unknown too, the refusal is for the name.
 - A link from a node to itself is accepted, and spreads nothing.
 - A link that's added twice is two chances, so a repeated 0.5 acts as 0.75.
+- Only a chance of exactly 1 makes a node certain to hear, however close to it another chance is.
 - A link that's refused adds neither of its nodes.
 - A name that's repeated in a list of starters, eligible nodes or told nodes counts once. An empty `eligible` list allows nobody.
 - A told node doesn't count toward the number eligible, even if it's listed as eligible.

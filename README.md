@@ -97,7 +97,7 @@ These random networks have ten links for each node, like those in bench/main.ste
 
 With uneven sizes and 5,000 nodes told, the first takes about a tenth longer. Sizes cost a few milliseconds a call for a million nodes, and up to about 20 ns a sample on four cores, which only shows where there are hardly any links.
 
-A plan for a goal takes up to about twice the time and memory of a round with as many starters, whatever its limit. The exception is a plan that has no starters because no eligible node covers a new sample. Finding that out takes the time of choosing, which a round with no starters skips.
+A plan for a goal takes up to about twice the time and memory of a round with as many starters, whatever its limit. There are two exceptions. One is a plan that has no starters because no eligible node covers a new sample. Finding that out takes the time of choosing, which a round with no starters skips. The other is where millions of links of chance 1 lead on from the told nodes and starters. Counting who's certain follows each of those once, at about 10 ns a link, however few samples you ask for.
 
 ## What's proved
 The rules for starters, figures and goals are proved of the samples that were drawn. How close those come to the true reach is only tested.
@@ -109,8 +109,8 @@ The rules for starters, figures and goals are proved of the samples that were dr
 - **The figures.** Each estimate is the number of people, times a share of the measuring samples. `told` counts those that hold a told node, `added` those that hold a starter and no told node, and `total` (or a plain `Reach`) those that hold either. Its range comes from the same count and your confidence, by a formula that's only tested.
 - **Exact zeros.** `told` is exactly 0, range included, if nobody is told. So is `added` if there are no starters or they're all told already, and so is every figure if every size is 0.
 - **A plan for a goal.** It has just the starters, gains and figures of a round with that many starters. There are no more than your limit, and each covers a new choosing sample.
-- **Where it stops.** It stops as soon as the stopping samples come to the goal, and before that only at your limit or when no eligible node covers a new sample. Those samples aren't the ones behind the reported total. So a plan can have visits that it doesn't need, or stop short with visits to spare. Other starters might also do it in fewer.
-- **Whether it's met.** A goal of 0 is met with no starters, and one above the number of people is never met. For any other, `is_met` follows the rule under Goals. That doesn't promise that the true reach comes to a goal that's met, or that a goal that isn't met is beyond your limit.
+- **Where it stops.** It stops as soon as the people who are certain to hear come to the goal, or enough stopping samples are covered, and before that only at your limit or when no eligible node covers a new sample. The count of who's certain is exact. How many samples are enough comes from the formula for a range, which is only tested. Those samples aren't the ones behind the reported total. A plan can have visits that it doesn't need, and other starters might do it in fewer.
+- **Whether it's met.** It's met just when it stopped for its goal, or the low end of the total's range comes to the goal. So a goal that's certain is always met, and a plan that isn't met is at your limit or has no eligible node left that covers a new sample. A goal of 0 is met with no starters, and one above the number of people is never met. How often a goal that's met is truly reached is only tested.
 - **Targets.** A sample draws a number below the number of people, and its target is that person's node. Each node has exactly as many of those numbers as its size, so a node of size 0 is never a target. That each number is as likely as any other is up to Stet's `random`, and is only tested here.
 - **Fresh samples.** Each sample has a random stream of its own, and draws its target from it. So no measuring sample shares a stream with a choosing sample or a stopping sample.
 - **One sample.** It tries no link twice. Given how those tries came out, it holds just the nodes that would have reached its target. How a try is decided is only tested.
@@ -122,6 +122,7 @@ The proofs take Stet's own libraries as given, including that a parallel loop gi
 ## What's only tested
 - That a try is a single draw from its sample's stream, that targets and tries have the right odds, and that different streams behave independently. Gains and figures are compared with exact answers for small networks, and whole plans, rounds and plans for a goal with a plain version that draws its own samples.
 - That each range holds the truth as often as it says, and lies around the estimate. For a goal, also that stopping doesn't spoil the range, and that it comes at about the right number of starters.
+- That the stopping samples are enough just when the low end of their range comes to the goal, and that a plan is met yet truly short no more often than your confidence allows.
 - That the gains add up to what the starters add, and `told` and `added` to `total`, apart from rounding. The counts behind them are proved to.
 - That the number of cores doesn't change the answer.
 - That a program written before there were sizes and told nodes still compiles, and gets the same answers. old_program/ is one.

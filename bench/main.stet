@@ -43,7 +43,7 @@ fn run_round(edit network: Network, starter_count: Size, options: Options) {
   run_goal(network, plan.reach.total.estimate.to_int() else panic("it's finite"), told, options)
 }
 
-// Asks for the round's total as a goal, with no real limit. This should take about as many
+// Asks for the round's total as a goal, with no real limit. This should take a few more
 // starters, and at most twice as long.
 fn run_goal(network: Network, goal: Int, told: [Text], options: Options) {
   start = Clock.monotonic()
