@@ -88,12 +88,7 @@ fn count_new(
     == (old waiting).size + (old is_counted).count(is_set => not is_set)
   claim are_added(nodes, old is_counted, old waiting, is_counted, waiting)
 
-  for at, node in nodes {
-    invariant people == people_in(is_counted, sizes)
-    invariant waiting.size + is_counted.count(is_set => not is_set)
-      == (old waiting).size + (old is_counted).count(is_set => not is_set)
-    invariant are_added(nodes[..at], old is_counted, old waiting, is_counted, waiting)
-
+  for node in nodes {
     if is_counted[node] { continue }
     proof one_more_node(is_counted, node, sizes)
     is_counted[node] = true
@@ -104,8 +99,6 @@ fn count_new(
 
 pub proof fn is_within_audience(sources: [Int], links_into: [List<Link>], sizes: [NodeSize]) {
   claim 0 <= people_from(sources, links_into, sizes) <= sizes.sum()
-
-  prove range_list(0, sizes.size).sum(node => Int(sizes[node])) == sizes.sum()
 }
 
 // The claims are written in terms of these definitions, which are never compiled.

@@ -106,11 +106,6 @@ proof fn one_more_source(is_marked: [Bool], sources: [Int], source: Int, links_i
     if is_set { hears(node, sources + [source], links_into) }
   }
 
-  hears_by(Steps { count: 0 }, source, sources + [source], links_into)
-  prove every node in sources { hears(node, sources, links_into) } by {
-    hears_by(Steps { count: 0 }, node, sources, links_into)
-  }
-
   prove every node in 0..is_marked.size {
     every steps: Steps {
       if hears_within(steps.count, node, sources, links_into) {
@@ -119,7 +114,6 @@ proof fn one_more_source(is_marked: [Bool], sources: [Int], source: Int, links_i
     }
   } by {
     more_steps(steps.count, steps.count, node, sources, [source], links_into)
-    hears_by(steps, node, sources + [source], links_into)
   }
 
   prove every from in 0..is_marked.size {

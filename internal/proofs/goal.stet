@@ -147,7 +147,6 @@ proof fn quota_is_goal(
     == network.comes_to(goal, told + nodes, options)
 
   hits_agree(picks, quota, told, drawn)
-  parts_add_up(drawn, nodes, told)
 }
 
 proof fn nothing_is_left(
