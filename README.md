@@ -63,7 +63,7 @@ A call fails with a `Problem` for an unknown name, a number that's out of range,
 |-|-|-|
 | `choosing_samples` | 100,000 | How well close rivals are told apart. |
 | `measuring_samples` | 100,000 | The width of the error range. Four times as many about halve it. |
-| `confidence` | 0.95 | How often the range holds the true reach, at the least. |
+| `confidence` | 0.95 | How often the range holds the true reach, at the least, and how sure a plan has to be of its goal. |
 | `seed` | 0 | Which samples are drawn. The same input and seed give the same answer. |
 
 ## Goals

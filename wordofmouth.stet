@@ -20,7 +20,8 @@ pub data Options {
   choosing_samples: Int = 100_000,
   // The fresh samples. Four times as many make the error range about half as wide.
   measuring_samples: Int = 100_000,
-  // How often the error range has to hold the true reach. It's more than 0 and less than 1.
+  // How often the error range has to hold the true reach, and how sure a plan has to be of its
+  // goal. It's more than 0 and less than 1.
   confidence: F64 = 0.95,
   // The same network, options and seed give the same answer.
   seed: Int = 0,
