@@ -442,7 +442,7 @@ pub fn Network.choose_for_goal(
     result.is_met
   }
 
-  // A plan never gives up while another visit could help.
+  // A plan never gives up while I can afford a visit that would cover a new sample.
   claim if succeeds and not result.is_met {
     chosen = told_nodes + @nodes_of(result.starters)
     result.starters.size == limit or every rival in 0..@numbers.size {
