@@ -555,6 +555,113 @@ test "a bad goal, limit, name or option is refused, even if no starter is needed
   expect town.choose_for_goal(0, limit: 0, options: options) fails :bad_sample_count(0)
 }
 
+test "a chance just below 1 makes nobody certain, though no sample can tell it from 1" {
+  sizes: Map<Text, Int> = Map.of_pairs([("A", 5), ("B", 10)])
+  nearly = network_of([Arrow { from: "A", to: "B", chance: 0.9999999999999999 }], sizes)
+  plan = nearly.choose_for_goal(15, limit: 2)
+  expect outcome(plan) == ("A", false) and plan.reach.total.estimate == 15.0
+
+  surely = network_of([Arrow { from: "A", to: "B", chance: 1.0 }], sizes)
+  expect surely.choose_for_goal(15, limit: 2) == GoalPlan { ..plan, is_met: true }
+}
+
+test "certainty passes through an empty node and a repeated link, and goes by the latest sizes" {
+  arrows = [
+    Arrow { from: "Mayor", to: "Paper", chance: 1.0 },
+    Arrow { from: "Paper", to: "Seniors", chance: 0.5 },
+    Arrow { from: "Paper", to: "Seniors", chance: 1.0 },
+  ]
+
+  var network =
+    network_of(arrows, Map.of_pairs([("Mayor", 1), ("Paper", 0), ("Seniors", 200), ("Choir", 30)]))
+  options = Options { seed: each(0..10) }
+  expect outcome(network.choose_for_goal(201, 0, ["Mayor"], [], options)) == ("", true)
+
+  network.set_size("Seniors", 100)
+  expect outcome(network.choose_for_goal(101, 0, ["Mayor"], [], options)) == ("", true)
+  expect outcome(network.choose_for_goal(201, 0, ["Mayor"], [], options)) == ("", false)
+}
+
+test "a plan stops when no node covers a new sample, even if one more would make its goal certain" {
+  network = beside_a_city(8_000_000)
+  groups: List<Text> = ["Chess club", "Choir", "Scouts"]
+  plan = network.choose_for_goal(50, limit: 3, eligible: groups)
+  expect outcome(plan) == ("Choir Chess club", false)
+  expect plan.starters.all(starter => starter.newly_covered == 1)
+
+  options = Options { choosing_samples: 1_000_000 }
+  expect outcome(network.choose_for_goal(50, 3, [], groups, options)) == ("Scouts", true)
+}
+
+fn to_two_places(reach: Reach) -> Text {
+  "{reach.estimate.to_fixed(2)} ({reach.low.to_fixed(2)} to {reach.high.to_fixed(2)})"
+}
+
+const seed_seven = Options {
+  choosing_samples: 1000,
+  measuring_samples: 500,
+  confidence: 0.9,
+  seed: 7,
+}
+
+test "a seed gives the round that it always has" {
+  RoundPlan { starters, reach } = school_town().choose_round(2, ["Choir"], options: seed_seven)
+  expect starters.map(one => "{one.name} {one.newly_covered} {one.gain.to_fixed(2)}")
+    == ["School 918 436.80", "Scouts 18 10.56"]
+  expect to_two_places(reach.told) == "32.64 (24.21 to 42.96)"
+  expect to_two_places(reach.added) == "447.36 (437.04 to 455.79)"
+  expect to_two_places(reach.total) == "480.00 (477.13 to 480.00)"
+}
+
+test "a seed stops a plan where it always has" {
+  town = school_town()
+  expect outcome(town.choose_for_goal(450, 3, ["Choir"], options: seed_seven)) == ("School", true)
+
+  RoundPlan { starters, reach } = town.choose_round(2, ["Choir"], options: seed_seven)
+  expect town.choose_for_goal(460, 3, ["Choir"], options: seed_seven)
+    == GoalPlan { starters, reach, is_met: true }
+}
+
+test "a plan for a goal is refused for the first thing that's wrong" {
+  town = school_town()
+  var options = Options { choosing_samples: 0, measuring_samples: -1, confidence: 2.0 }
+  expect town.choose_for_goal(-1, -2, ["X"], ["Y"], options) fails :negative_goal(-1)
+  expect town.choose_for_goal(1, -2, ["X"], ["Y"], options) fails :negative_limit(-2)
+  expect town.choose_for_goal(1, 2, ["X"], ["Y"], options) fails :bad_sample_count(0)
+  options.choosing_samples = 100
+  expect town.choose_for_goal(1, 2, ["X"], ["Y"], options) fails :bad_sample_count(-1)
+  options.measuring_samples = 100
+  expect town.choose_for_goal(1, 2, ["X"], ["Y"], options) fails :bad_confidence(_)
+  options.confidence = 0.95
+  expect town.choose_for_goal(1, 2, ["X"], ["Y"], options) fails :unknown_node("X")
+  expect town.choose_for_goal(1, 2, ["Choir"], ["Y"], options) fails :unknown_node("Y")
+}
+
+test "a round is refused for the first thing that's wrong" {
+  town = school_town()
+  var options = Options { choosing_samples: 0, measuring_samples: -1, confidence: 2.0 }
+  expect town.choose_round(-1, ["X"], ["Y"], options) fails :bad_sample_count(0)
+  options.choosing_samples = 100
+  expect town.choose_round(-1, ["X"], ["Y"], options) fails :bad_sample_count(-1)
+  options.measuring_samples = 100
+  expect town.choose_round(-1, ["X"], ["Y"], options) fails :bad_confidence(_)
+  options.confidence = 0.95
+  expect town.choose_round(-1, ["X"], ["Y"], options) fails :unknown_node("X")
+  expect town.choose_round(-1, ["Choir"], ["Y"], options) fails :unknown_node("Y")
+  expect town.choose_round(-1, ["Choir"], ["Scouts"], options) fails :bad_starter_count(-1)
+}
+
+test "an estimate is refused for an unknown starter before an unknown told name" {
+  expect school_town().estimate_round(["Y"], told: ["X"]) fails :unknown_node("Y")
+}
+
+test "an estimate is refused for a bad number of choosing samples, though it draws none" {
+  starters = each(List<Text>(), ["School"])
+  options = Options { choosing_samples: 0 }
+  expect school_town().estimate_reach(starters, options) fails :bad_sample_count(0)
+  expect school_town().estimate_round(starters, [], options) fails :bad_sample_count(0)
+}
+
 test "a goal takes more than its share of the samples, however large the counts are" {
   // The low ends for 42 and 43 hits in 100 are 0.322 and 0.331.
   expect hits_for(33, 100, 100, 0.95) == 43
