@@ -13,7 +13,7 @@ import ./internal/cascade { Link, Node, is_network }
 import ./internal/certain { Certain }
 import ./internal/greedy
 import ./internal/interval
-import ./internal/sampling { SampleCount, Samples }
+import ./internal/sampling { Purpose, SampleCount, Samples }
 
 pub data Options {
   // More samples tell close rivals apart better, and take more time and memory.
@@ -241,7 +241,7 @@ pub fn Network.choose_starters(
   // Each starter covers the most choosing samples that the earlier ones don't.
   claim if succeeds {
     every at, starter in result.starters {
-      @is_best(starter, @nodes_of(result.starters)[..at], eligible, @choosing_samples(options))
+      @is_best(starter, @nodes_of(result.starters)[..at], eligible, @drawn(:choosing, options))
     }
   }
 
@@ -306,7 +306,7 @@ pub fn Network.choose_round(
   claim if succeeds {
     every at, starter in result.starters {
       earlier = told_nodes + @nodes_of(result.starters)[..at]
-      @is_best(starter, earlier, eligible, @choosing_samples(options))
+      @is_best(starter, earlier, eligible, @drawn(:choosing, options))
     }
   }
 
@@ -325,7 +325,7 @@ pub fn Network.choose_round(
   // A starter who only reaches people whom the told nodes reach anyway gets no credit.
   claim if succeeds {
     every starter in result.starters {
-      if @measuring_samples(options).adds_nobody(@node_of(starter.name), told_nodes) {
+      if @drawn(:measuring, options).adds_nobody(@node_of(starter.name), told_nodes) {
         starter.gain == 0.0
       }
     }
@@ -348,7 +348,7 @@ pub fn Network.choose_round(
   }
 
   prove every at, starter in starters {
-    if @measuring_samples(options).adds_nobody(@node_of(starter.name), told_nodes) {
+    if @drawn(:measuring, options).adds_nobody(@node_of(starter.name), told_nodes) {
       starter.gain == 0.0
     }
   } by {
@@ -421,7 +421,7 @@ pub fn Network.choose_for_goal(
       or result.starters.size == limit
       or every rival in 0..@numbers.size {
         if is_allowed(@numbers.key_at(rival), eligible) {
-          @choosing_samples(options).newly_covered(rival, chosen) == 0
+          @drawn(:choosing, options).newly_covered(rival, chosen) == 0
         }
       }
   }
@@ -447,7 +447,7 @@ pub fn Network.choose_for_goal(
     chosen = told_nodes + @nodes_of(result.starters)
     result.starters.size == limit or every rival in 0..@numbers.size {
       if is_allowed(@numbers.key_at(rival), eligible) {
-        @choosing_samples(options).newly_covered(rival, chosen) == 0
+        @drawn(:choosing, options).newly_covered(rival, chosen) == 0
       }
     }
   }
@@ -567,7 +567,7 @@ fn Network.pick(
   proved require is_eligible.size == @numbers.size and options.are_valid()
   proved require every node in told { node < @numbers.size }
 
-  spec drawn = @choosing_samples(options)
+  spec drawn = @drawn(:choosing, options)
   claim if succeeds {
     every at, pick in result {
       is_best_pick(
@@ -585,11 +585,10 @@ fn Network.pick(
   if count > eligible_count { fail Problem.too_few_eligible(eligible_count) }
 
   if count == 0 { return [] }
-  samples = options.choosing_samples
   audience = Audience.of(@sizes)
-  samples_of =
-    sampling.gather(@links_into, audience, is_eligible, told, samples, options.seed, :choosing)
-  picks = greedy.choose(samples_of, samples, @sizes, is_eligible, count)
+  choosing = @samples_for(:choosing, audience, options)
+  samples_of = choosing.gather(is_eligible, told)
+  picks = greedy.choose(samples_of, choosing.count, @sizes, is_eligible, count)
   proof picks_are_best(picks, samples_of, @sizes, is_eligible, told, drawn)
   picks
 }
@@ -609,7 +608,7 @@ fn Network.pick_for_goal(
   proved require every node in told { node < @numbers.size }
   proved require goal >= 0 and limit >= 0
 
-  spec drawn = @choosing_samples(options)
+  spec drawn = @drawn(:choosing, options)
   claim result.0.size <= min(limit, is_eligible.count(is_set => is_set))
   claim every j in 0..result.0.size {
     every i in 0..j { result.0[i].node != result.0[j].node }
@@ -642,21 +641,17 @@ fn Network.pick_for_goal(
   audience = Audience.of(@sizes)
   if audience.people == 0 { return ([], false) }
 
-  // The stopping samples are counted once for the told nodes, and gathered once. With no more of
-  // them than of either other kind, that takes no longer than the rest of the plan.
-  Options { choosing_samples, measuring_samples, confidence, seed } = options
-  stopping_samples = min(choosing_samples, measuring_samples)
-  var needed = hits_for(goal, audience.people, stopping_samples, confidence)
+  stopping = @samples_for(:stopping, audience, options)
+  var needed = hits_for(goal, audience.people, stopping.count, options.confidence)
   if not told.is_empty() {
-    counts = sampling.measure(@links_into, audience, told, stopping_samples, seed, :stopping)
-    prove every end in 0..=counts.size { 0 <= counts[..end].sum() <= stopping_samples }
+    counts = stopping.count_hits(told)
+    prove every end in 0..=counts.size { 0 <= counts[..end].sum() <= stopping.count }
     needed -= counts.sum()
   }
 
-  spec stopping = @stopping_samples(options)
   proof parts_add_up(stopping, [], told)
   prove needed + stopping.covered(told)
-    == hits_for(goal, audience.people, stopping_samples, confidence)
+    == hits_for(goal, audience.people, stopping.count, options.confidence)
   if needed <= 0 { return ([], true) }
 
   // This comes second, since it can take far longer where the told nodes have many certain links.
@@ -664,14 +659,13 @@ fn Network.pick_for_goal(
   prove (sure.people >= goal) == @comes_to(goal, told, options)
   if sure.people >= goal { return ([], true) }
   if limit == 0 or not is_eligible.has(true) { return ([], false) }
-  samples_of =
-    sampling.gather(@links_into, audience, is_eligible, told, choosing_samples, seed, :choosing)
-  counted_of =
-    sampling.gather(@links_into, audience, is_eligible, told, stopping_samples, seed, :stopping)
+  choosing = @samples_for(:choosing, audience, options)
+  samples_of = choosing.gather(is_eligible, told)
+  counted_of = stopping.gather(is_eligible, told)
   spec start = sure
-  quota = greedy.Quota { samples_of: counted_of, sample_count: stopping_samples, needed }
+  quota = greedy.Quota { samples_of: counted_of, sample_count: stopping.count, needed }
   (picks, is_enough) =
-    greedy.choose_until(samples_of, choosing_samples, @sizes, is_eligible, limit, quota, sure, goal)
+    greedy.choose_until(samples_of, choosing.count, @sizes, is_eligible, limit, quota, sure, goal)
   proof picks_are_best(picks, samples_of, @sizes, is_eligible, told, drawn)
   proof nothing_is_left(picks, samples_of, is_eligible, told, drawn)
   prove every pick in picks { is_set_of(pick.node, counted_of, told, stopping) }
@@ -744,11 +738,9 @@ fn Network.measure(
   if audience.people == 0 { return (List.filled(starters.size, 0.0), no_reach) }
 
   // The told nodes go first, so a sample that holds one counts for no starter.
-  samples = options.measuring_samples
-  counts =
-    sampling.measure(@links_into, audience, told + starters, samples, options.seed, :measuring)
+  counts = @samples_for(:measuring, audience, options).count_hits(told + starters)
   (told_counts, new_counts) = (counts[..told.size], counts[told.size..])
-  spec drawn = @measuring_samples(options)
+  spec drawn = @drawn(:measuring, options)
   proof parts_add_up(drawn, starters, told)
   prove (told + starters)[..told.size] == told
   prove told_counts.sum() == drawn.covered(told)
@@ -778,6 +770,18 @@ fn Network.measure(
       total,
     },
   )
+}
+
+fn Network.samples_for(self, purpose: Purpose, audience: Audience, options: Options) -> Samples {
+  count = match purpose {
+    :choosing => options.choosing_samples
+    :measuring => options.measuring_samples
+    // These are counted once for the told nodes, and gathered once. With no more of them than of
+    // either other kind, that takes no longer than the rest of the plan.
+    :stopping => min(options.choosing_samples, options.measuring_samples)
+  }
+
+  Samples { links_into: @links_into, audience, seed: options.seed, purpose, count }
 }
 
 // The chance of reaching a random person is the share of the audience that's reached.
@@ -850,13 +854,18 @@ spec fn Network.keeps_sizes(self, earlier: Network) -> Bool {
   }
 }
 
-spec fn Network.choosing_samples(self, options: Options) -> Samples {
+// The samples that are drawn for a purpose.
+spec fn Network.drawn(self, purpose: Purpose, options: Options) -> Samples {
   Samples {
     links_into: @links_into,
     audience: Audience.of(@sizes),
     seed: options.seed,
-    purpose: :choosing,
-    count: options.choosing_samples,
+    purpose,
+    count: match purpose {
+      :choosing => options.choosing_samples
+      :measuring => options.measuring_samples
+      :stopping => min(options.choosing_samples, options.measuring_samples)
+    },
   }
 }
 
@@ -918,26 +927,6 @@ spec fn Network.lacks_name(self, problem: Problem, names: [Text]) -> Bool {
   problem is :unknown_node(name) and names.has(name) and not @names().has(name)
 }
 
-spec fn Network.measuring_samples(self, options: Options) -> Samples {
-  Samples {
-    links_into: @links_into,
-    audience: Audience.of(@sizes),
-    seed: options.seed,
-    purpose: :measuring,
-    count: options.measuring_samples,
-  }
-}
-
-spec fn Network.stopping_samples(self, options: Options) -> Samples {
-  Samples {
-    links_into: @links_into,
-    audience: Audience.of(@sizes),
-    seed: options.seed,
-    purpose: :stopping,
-    count: min(options.choosing_samples, options.measuring_samples),
-  }
-}
-
 spec fn Network.certain_people(self, nodes: [Int]) -> Int {
   certain.people_from(nodes, @links_into, @sizes)
 }
@@ -949,7 +938,7 @@ spec fn Network.comes_to(self, goal: Int, nodes: [Int], options: Options) -> Boo
     return false
   }
 
-  drawn = @stopping_samples(options)
+  drawn = @drawn(:stopping, options)
   drawn.covered(nodes) >= hits_for(goal, @sizes.sum(), drawn.count, options.confidence)
 }
 
@@ -960,13 +949,13 @@ spec fn Network.scale_up(self, hits: Int, options: Options) -> F64 {
 }
 
 spec fn Network.is_gain(self, gain: F64, node: Int, earlier: [Int], options: Options) -> Bool {
-  hits = @measuring_samples(options).newly_covered(node, earlier)
+  hits = @drawn(:measuring, options).newly_covered(node, earlier)
   identical(gain, @scale_up(hits, options))
 }
 
 spec fn Network.is_reach(self, reach: Reach, starters: [Int], options: Options) -> Bool {
   if starters.is_empty() { return is_zero(reach) }
-  @is_reach_of(reach, @measuring_samples(options).covered(starters), options)
+  @is_reach_of(reach, @drawn(:measuring, options).covered(starters), options)
 }
 
 spec fn Network.is_round_reach(
@@ -981,7 +970,7 @@ spec fn Network.is_round_reach(
     and if every node in starters { told.has(node) } {
       is_zero(reach.added)
     } else {
-      @is_reach_of(reach.added, @measuring_samples(options).added(starters, told), options)
+      @is_reach_of(reach.added, @drawn(:measuring, options).added(starters, told), options)
     }
 }
 

@@ -15,14 +15,8 @@ fn links_of(pairs: [(Few, Few)]) -> List<List<Link>> {
 }
 
 // Draws samples one at a time, each with new scratch space.
-fn plain_samples(
-  links_into: [List<Link>],
-  audience: Audience,
-  seed: Int,
-  purpose: Purpose,
-  count: Size,
-) -> List<List<Node>> {
-  List.filled_by(count, sample => nodes_in(links_into, audience, seed, purpose, u32(sample)))
+fn plain_samples(samples: Samples) -> List<List<Node>> {
+  List.filled_by(samples.count, sample => samples.nodes_in(u32(sample)))
 }
 
 test "an eligible node gets just the samples with it and no told node, and others none" (
@@ -36,25 +30,25 @@ test "an eligible node gets just the samples with it and no told node, and other
   audience = Audience.of(sizes)
   told = each(List<Node>(), some_told.map(node => Node(node)))
   purpose = each(Purpose.choosing, Purpose.stopping)
+  samples = Samples { links_into, audience, seed, purpose, count }
   var expected = List.filled(5, List<u8>())
-  for number, sample in plain_samples(links_into, audience, seed, purpose, count) {
+  for number, sample in plain_samples(samples) {
     if told.any(node => sample.has(node)) { continue }
     for node in sample {
       if is_eligible[node] { expected[node].push(u8(number)) }
     }
   }
 
-  expect gather(links_into, audience, is_eligible, told, count, seed, purpose)
-    == expected.map(samples => set_of(samples))
+  expect samples.gather(is_eligible, told) == expected.map(numbers => set_of(numbers))
 }
 
 test "batches of several blocks lose no samples" {
   // With no links, each sample holds one node.
   count = each(2047, 2048, 2049, 10_001)
-  sets = gather(links_of([]), Audience.of(sizes), [true; 5], [], count, 0, :choosing)
-  expect sets.sum(samples => Covered.new(count).count_new(samples)) == count
-  expect measure(links_of([]), Audience.of(sizes), [0, 1, 2, 3, 4], count, 0, :measuring).sum()
-    == count
+  (links_into, audience) = (links_of([]), Audience.of(sizes))
+  choosing = Samples { links_into, audience, seed: 0, purpose: :choosing, count }
+  expect choosing.gather([true; 5], []).sum(set => Covered.new(count).count_new(set)) == count
+  expect Samples { ..choosing, purpose: :measuring }.count_hits([0, 1, 2, 3, 4]).sum() == count
 }
 
 test "a sample counts once, for its earliest starter" (
@@ -66,13 +60,13 @@ test "a sample counts once, for its earliest starter" (
   links_into = links_of(pairs)
   audience = Audience.of(sizes)
   purpose = each(Purpose.measuring, Purpose.stopping)
+  samples = Samples { links_into, audience, seed, purpose, count }
   var expected = List.filled(starters.size, 0)
-  for sample in plain_samples(links_into, audience, seed, purpose, count) {
+  for sample in plain_samples(samples) {
     if starters.find_where(node => sample.has(node)) is some(place) { expected[place] += 1 }
   }
 
-  expect measure(links_into, audience, starters.map(node => Node(node)), count, seed, purpose)
-    == expected
+  expect samples.count_hits(starters.map(node => Node(node))) == expected
 }
 
 test "choosing, measuring and stopping share no samples" {
@@ -80,9 +74,10 @@ test "choosing, measuring and stopping share no samples" {
   links_into = List.filled(20_000, List<Link>())
   ones = List<NodeSize>.filled(20_000, 1)
   audience = Audience.of(ones)
-  choosing = Set.of(plain_samples(links_into, audience, 0, :choosing, 20))
-  measuring = Set.of(plain_samples(links_into, audience, 0, :measuring, 20))
-  stopping = Set.of(plain_samples(links_into, audience, 0, :stopping, 20))
+  samples = Samples { links_into, audience, seed: 0, purpose: :choosing, count: 20 }
+  choosing = Set.of(plain_samples(samples))
+  measuring = Set.of(plain_samples(Samples { ..samples, purpose: :measuring }))
+  stopping = Set.of(plain_samples(Samples { ..samples, purpose: :stopping }))
   expect not choosing.has_any(measuring)
   expect not stopping.has_any(choosing) and not stopping.has_any(measuring)
 }

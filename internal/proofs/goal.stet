@@ -31,7 +31,7 @@ spec fn is_next(
   node = network.node_of(starter.name)
   is_allowed(starter.name, eligible)
     and not earlier.has(node)
-    and network.is_best(starter, earlier, eligible, network.choosing_samples(options))
+    and network.is_best(starter, earlier, eligible, network.drawn(:choosing, options))
     and network.is_gain(starter.gain, node, earlier, options)
 }
 
@@ -132,7 +132,7 @@ proof fn quota_is_goal(
   told: [Int],
   options: Options,
 ) {
-  spec drawn = network.stopping_samples(options)
+  spec drawn = network.drawn(:stopping, options)
 
   require goal > 0, options.are_valid(), network.sizes.sum() > 0, quota.sample_count == drawn.count
   require every pick in picks { is_set_of(pick.node, quota.samples_of, told, drawn) }

@@ -122,7 +122,7 @@ proof fn no_credit(
 ) {
   require options.are_valid() and network.is_gain(gain, node, told + earlier, options)
 
-  spec drawn = network.measuring_samples(options)
+  spec drawn = network.drawn(:measuring, options)
   claim if drawn.adds_nobody(node, told) { gain == 0.0 } by {
     prove every sample in 0..drawn.count {
       not (drawn.holds(sample, node) and not drawn.is_covered(sample, told + earlier))

@@ -49,22 +49,19 @@ spec fn are_marks_of(is_marked: [Bool], nodes: [Int]) -> Bool {
 }
 
 proof fn found_is_held(found: [Node], drawn: Samples, sample: Int) {
-  require has_targets(drawn.links_into, drawn.audience), 0 <= sample < min(drawn.count, max_samples)
-  require found
-    == nodes_in(drawn.links_into, drawn.audience, drawn.seed, drawn.purpose, u32(sample))
+  require drawn.have_targets(), 0 <= sample < min(drawn.count, max_samples)
+  require found == drawn.nodes_in(u32(sample))
 
   claim every node in 0..drawn.links_into.size {
     drawn.holds(sample, node) == any other in found { other == node }
   }
 }
 
-proof fn found_is_new(found: [Node], drawn: Samples, told: [Int], is_told: [Bool], sample: Int) {
-  require has_targets(drawn.links_into, drawn.audience), 0 <= sample < min(drawn.count, max_samples)
-  require found
-    == nodes_in(drawn.links_into, drawn.audience, drawn.seed, drawn.purpose, u32(sample))
-  require is_told.size == drawn.links_into.size and are_marks_of(is_told, told)
+proof fn found_is_new(found: [Node], drawn: Samples, told: [Int], sample: Int) {
+  require drawn.have_targets(), 0 <= sample < min(drawn.count, max_samples)
+  require found == drawn.nodes_in(u32(sample))
 
-  spec is_dropped = not told.is_empty() and any node in found { is_told[node] }
+  spec is_dropped = any node in found { told.has(node) }
   claim every node in 0..drawn.links_into.size {
     drawn.holds_new(sample, node, told) == (not is_dropped and any other in found { other == node })
   }
@@ -94,46 +91,40 @@ proof fn one_more_block(
   claim are_blocks_of(blocks + added, drawn, is_eligible, told, start, number + 1)
 }
 
-// Whether each node has its first place among the starters, or else the place after them all.
-spec fn are_places_of(places: [Size], starters: [Node]) -> Bool {
+// Whether each node has its first place in the list, or else the place after them all.
+spec fn are_places_of(places: [Size], nodes: [Node]) -> Bool {
   (every node, place in places {
-    place == starters.size or (place < starters.size and starters[place] == node)
-  }) and every place, node in starters { node < places.size and places[node] <= place }
+    place == nodes.size or (place < nodes.size and nodes[place] == node)
+  }) and every place, node in nodes { node < places.size and places[node] <= place }
 }
 
-// Whether the starter in this place is the first one that the sample holds.
-spec fn is_first(drawn: Samples, starters: [Int], place: Int, sample: Int) -> Bool {
-  0 <= place < starters.size
-    and drawn.holds(sample, starters[place])
-    and not drawn.is_covered(sample, starters[..place])
+// Whether the node in this place is the first one that the sample holds.
+spec fn is_first(drawn: Samples, nodes: [Int], place: Int, sample: Int) -> Bool {
+  0 <= place < nodes.size
+    and drawn.holds(sample, nodes[place])
+    and not drawn.is_covered(sample, nodes[..place])
 }
 
-spec fn first_between(drawn: Samples, starters: [Int], place: Int, start: Int, end: Int) -> Int {
-  range_list(start, end).count(sample => is_first(drawn, starters, place, sample))
+spec fn first_between(drawn: Samples, nodes: [Int], place: Int, start: Int, end: Int) -> Int {
+  range_list(start, end).count(sample => is_first(drawn, nodes, place, sample))
 }
 
-spec fn are_counts_of(
-  counts: [Int],
-  drawn: Samples,
-  starters: [Int],
-  start: Int,
-  end: Int,
-) -> Bool {
-  counts.size == starters.size
-    and every place, count in counts { count == first_between(drawn, starters, place, start, end) }
+spec fn are_counts_of(counts: [Int], drawn: Samples, nodes: [Int], start: Int, end: Int) -> Bool {
+  counts.size == nodes.size
+    and every place, count in counts { count == first_between(drawn, nodes, place, start, end) }
 }
 
-proof fn counts_add_up(counts: [Int], drawn: Samples, starters: [Int], end: Int) {
-  require are_counts_of(counts, drawn, starters, 0, drawn.count), 0 <= end <= starters.size
+proof fn counts_add_up(counts: [Int], drawn: Samples, nodes: [Int], end: Int) {
+  require are_counts_of(counts, drawn, nodes, 0, drawn.count), 0 <= end <= nodes.size
 
-  claim counts[..end].sum() == drawn.covered(starters[..end])
+  claim counts[..end].sum() == drawn.covered(nodes[..end])
 
   if end > 0 {
-    counts_add_up(counts, drawn, starters, end - 1)
+    counts_add_up(counts, drawn, nodes, end - 1)
     prove every sample in 0..drawn.count {
-      Int(drawn.is_covered(sample, starters[..end]))
-        == Int(drawn.is_covered(sample, starters[..end - 1]))
-          + Int(is_first(drawn, starters, end - 1, sample))
+      Int(drawn.is_covered(sample, nodes[..end]))
+        == Int(drawn.is_covered(sample, nodes[..end - 1]))
+          + Int(is_first(drawn, nodes, end - 1, sample))
     }
   }
 }
