@@ -11,7 +11,7 @@ part internal/proofs/goal, internal/proofs/plan
 import ./internal/audience { Audience, NodeSize }
 import ./internal/cascade { Link, Node, is_network }
 import ./internal/certain { Certain }
-import ./internal/greedy
+import ./internal/greedy { Pick, picked }
 import ./internal/interval
 import ./internal/sampling { Purpose, SampleCount, Samples }
 
@@ -342,9 +342,9 @@ pub fn Network.choose_round(
   prove is_eligible == @names().map(name => is_allowed(name, eligible) and not told.has(name))
   picks = @pick(count, is_eligible, already, options)
   RoundPlan { starters, reach } = @plan_of(picks, already, options)
-  prove @nodes_of(starters) == picks.map(pick => Int(pick.node))
+  prove @nodes_of(starters) == picked(picks)
   prove every at in 0..picks.size {
-    told_nodes + @nodes_of(starters)[..at] == already + picks.map(pick => Int(pick.node))[..at]
+    told_nodes + @nodes_of(starters)[..at] == already + picked(picks)[..at]
   }
 
   prove every at, starter in starters {
@@ -419,11 +419,7 @@ pub fn Network.choose_for_goal(
     chosen = told_nodes + @nodes_of(result.starters)
     @comes_to(goal, chosen, options)
       or result.starters.size == limit
-      or every rival in 0..@numbers.size {
-        if is_allowed(@numbers.key_at(rival), eligible) {
-          @drawn(:choosing, options).newly_covered(rival, chosen) == 0
-        }
-      }
+      or @none_covers_more(chosen, eligible, options)
   }
 
   claim if succeeds and goal <= @sizes.sum() {
@@ -445,11 +441,7 @@ pub fn Network.choose_for_goal(
   // A plan never gives up while I can afford a visit that would cover a new sample.
   claim if succeeds and not result.is_met {
     chosen = told_nodes + @nodes_of(result.starters)
-    result.starters.size == limit or every rival in 0..@numbers.size {
-      if is_allowed(@numbers.key_at(rival), eligible) {
-        @drawn(:choosing, options).newly_covered(rival, chosen) == 0
-      }
-    }
+    result.starters.size == limit or @none_covers_more(chosen, eligible, options)
   }
 
   // I'm never promised more people than there are, or sent anywhere for a goal of 0.
@@ -467,10 +459,10 @@ pub fn Network.choose_for_goal(
   (picks, is_enough) = @pick_for_goal(goal, limit, is_eligible, already, options)
   RoundPlan { starters, reach } = @plan_of(picks, already, options)
   prove every at in 0..picks.size {
-    told_nodes + @nodes_of(starters)[..at] == already + picks.map(pick => Int(pick.node))[..at]
+    told_nodes + @nodes_of(starters)[..at] == already + picked(picks)[..at]
   }
 
-  prove told_nodes + @nodes_of(starters) == already + picks.map(pick => Int(pick.node))
+  prove told_nodes + @nodes_of(starters) == already + picked(picks)
   proof is_the_round(self, RoundPlan { starters, reach }, told, eligible, options)
   proof certain.is_within_audience(told_nodes + @nodes_of(starters), @links_into, @sizes)
 
@@ -563,20 +555,14 @@ fn Network.pick(
   is_eligible: [Bool],
   told: [Node],
   options: Options,
-) -> List<greedy.Pick> {
+) -> List<Pick> {
   proved require is_eligible.size == @numbers.size and options.are_valid()
   proved require every node in told { node < @numbers.size }
 
   spec drawn = @drawn(:choosing, options)
   claim if succeeds {
     every at, pick in result {
-      is_best_pick(
-        pick,
-        told + result.map(each => Int(each.node))[..at],
-        @sizes,
-        is_eligible,
-        drawn,
-      )
+      is_best_pick(pick, told + picked(result)[..at], @sizes, is_eligible, drawn)
     }
   }
 
@@ -603,7 +589,7 @@ fn Network.pick_for_goal(
   is_eligible: [Bool],
   told: [Node],
   options: Options,
-) -> (List<greedy.Pick>, Bool) {
+) -> (List<Pick>, Bool) {
   proved require is_eligible.size == @numbers.size and options.are_valid()
   proved require every node in told { node < @numbers.size }
   proved require goal >= 0 and limit >= 0
@@ -619,23 +605,15 @@ fn Network.pick_for_goal(
   }
 
   claim every at, pick in result.0 {
-    is_best_pick(
-      pick,
-      told + result.0.map(each => Int(each.node))[..at],
-      @sizes,
-      is_eligible,
-      drawn,
-    )
+    is_best_pick(pick, told + picked(result.0)[..at], @sizes, is_eligible, drawn)
   }
 
-  claim every at in 0..result.0.size {
-    not @comes_to(goal, told + result.0.map(each => Int(each.node))[..at], options)
-  }
+  claim every at in 0..result.0.size { not @comes_to(goal, told + picked(result.0)[..at], options) }
 
-  claim result.1 == @comes_to(goal, told + result.0.map(each => Int(each.node)), options)
+  claim result.1 == @comes_to(goal, told + picked(result.0), options)
   claim result.1
     or result.0.size == limit
-    or is_nothing_left(told + result.0.map(each => Int(each.node)), is_eligible, drawn)
+    or is_nothing_left(told + picked(result.0), is_eligible, drawn)
 
   if goal == 0 { return ([], true) }
   audience = Audience.of(@sizes)
@@ -670,11 +648,9 @@ fn Network.pick_for_goal(
   proof nothing_is_left(picks, samples_of, is_eligible, told, drawn)
   prove every pick in picks { is_set_of(pick.node, counted_of, told, stopping) }
   proof quota_is_goal(self, goal, picks, quota, start, told, options)
-  prove every at in 0..picks.size {
-    not @comes_to(goal, told + picks.map(each => Int(each.node))[..at], options)
-  } by {
+  prove every at in 0..picks.size { not @comes_to(goal, told + picked(picks)[..at], options) } by {
     quota_is_goal(self, goal, picks[..at], quota, start, told, options)
-    prove picks[..at].map(each => Int(each.node)) == picks.map(each => Int(each.node))[..at]
+    prove picked(picks[..at]) == picked(picks)[..at]
   }
 
   (picks, is_enough)
@@ -691,12 +667,12 @@ fn hits_for(goal: Int, people: Int, samples: SampleCount, confidence: F64) -> In
 }
 
 // Names the picks, and measures them.
-fn Network.plan_of(self, picks: [greedy.Pick], told: [Node], options: Options) -> RoundPlan {
+fn Network.plan_of(self, picks: [Pick], told: [Node], options: Options) -> RoundPlan {
   proved require every pick in picks { pick.node < @numbers.size }
   proved require every node in told { node < @numbers.size }
   proved require options.are_valid()
 
-  spec nodes = picks.map(pick => Int(pick.node))
+  spec nodes = picked(picks)
   claim result.starters.size == picks.size and @nodes_of(result.starters) == nodes
   claim every at, starter in result.starters {
     starter.name == @numbers.key_at(picks[at].node)
@@ -902,6 +878,15 @@ spec fn Network.is_best(
             and (@sizes[rival] < @sizes[node] or (@sizes[rival] == @sizes[node] and rival >= node)))
       }
     }
+}
+
+// Whether no eligible node covers a choosing sample that these nodes don't.
+spec fn Network.none_covers_more(self, nodes: [Int], eligible: [Text]?, options: Options) -> Bool {
+  every rival in 0..@numbers.size {
+    if is_allowed(@numbers.key_at(rival), eligible) {
+      @drawn(:choosing, options).newly_covered(rival, nodes) == 0
+    }
+  }
 }
 
 spec fn Options.are_valid(self) -> Bool {

@@ -98,7 +98,7 @@ pub fn choose_until(
     invariant every pick in picks { pick.newly_covered > 0 }
     invariant covers(counted, quota.samples_of, quota_end, picks) and hits == quota.hits(picks)
     invariant identical(certain.links_into, start.links_into) and certain.sizes == start.sizes
-    invariant certain.sources == start.sources + picks.map(pick => Int(pick.node))
+    invariant certain.sources == start.sources + picked(picks)
     invariant every at in 0..picks.size { not are_enough(picks[..at], quota, start, goal) }
 
     if hits >= quota.needed or certain.people >= goal { break }
@@ -218,6 +218,9 @@ fn is_better(a: Pick, b: Pick) -> Bool {
 
 // The claims are written in terms of these definitions, which are never compiled.
 
+// The picks' nodes, in order.
+pub spec fn picked(picks: [Pick]) -> [Int] { picks.map(pick => Int(pick.node)) }
+
 // Whether a pick is the right one to follow the earlier picks.
 pub spec fn is_best(
   pick: Pick,
@@ -257,7 +260,7 @@ pub spec fn is_exhausted(
 }
 
 pub spec fn are_enough(picks: [Pick], quota: Quota, start: Certain, goal: Int) -> Bool {
-  sources = start.sources + picks.map(pick => Int(pick.node))
+  sources = start.sources + picked(picks)
   quota.hits(picks) >= quota.needed or people_from(sources, start.links_into, start.sizes) >= goal
 }
 

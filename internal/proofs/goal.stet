@@ -101,11 +101,11 @@ proof fn rounds_agree(
   )
 }
 
-proof fn hits_agree(picks: [greedy.Pick], quota: greedy.Quota, told: [Int], drawn: Samples) {
+proof fn hits_agree(picks: [Pick], quota: greedy.Quota, told: [Int], drawn: Samples) {
   require 0 <= drawn.count <= sampling.max_samples, quota.sample_count == drawn.count
   require every pick in picks { is_set_of(pick.node, quota.samples_of, told, drawn) }
 
-  spec nodes = picks.map(pick => Int(pick.node))
+  spec nodes = picked(picks)
   spec end = drawn.count.round_up(block_size)
   claim drawn.covered(told + nodes) == drawn.covered(told) + quota.hits(picks)
 
@@ -126,7 +126,7 @@ proof fn hits_agree(picks: [greedy.Pick], quota: greedy.Quota, told: [Int], draw
 proof fn quota_is_goal(
   network: Network,
   goal: Int,
-  picks: [greedy.Pick],
+  picks: [Pick],
   quota: greedy.Quota,
   start: Certain,
   told: [Int],
@@ -142,7 +142,7 @@ proof fn quota_is_goal(
   require quota.needed + drawn.covered(told)
     == hits_for(goal, network.sizes.sum(), drawn.count, options.confidence)
 
-  spec nodes = picks.map(pick => Int(pick.node))
+  spec nodes = picked(picks)
   claim greedy.are_enough(picks, quota, start, goal)
     == network.comes_to(goal, told + nodes, options)
 
@@ -150,7 +150,7 @@ proof fn quota_is_goal(
 }
 
 proof fn nothing_is_left(
-  picks: [greedy.Pick],
+  picks: [Pick],
   samples_of: [SampleSet],
   is_eligible: [Bool],
   told: [Int],
@@ -165,13 +165,12 @@ proof fn nothing_is_left(
 
   spec end = drawn.count.round_up(block_size)
   claim if greedy.is_exhausted(samples_of, end, is_eligible, picks) {
-    is_nothing_left(told + picks.map(pick => Int(pick.node)), is_eligible, drawn)
+    is_nothing_left(told + picked(picks), is_eligible, drawn)
   }
 
   prove every node in 0..samples_of.size {
     if is_eligible[node] {
-      greedy.gain(node, samples_of, end, picks)
-        == drawn.newly_covered(node, told + picks.map(pick => Int(pick.node)))
+      greedy.gain(node, samples_of, end, picks) == drawn.newly_covered(node, told + picked(picks))
     }
   } by {
     if is_eligible[node] { gains_agree(node, picks, samples_of, told, drawn) }

@@ -6,7 +6,7 @@ part of wordofmouth
 import ../sample_sets { SampleSet, block_size }
 
 spec fn is_best_pick(
-  pick: greedy.Pick,
+  pick: Pick,
   earlier: [Int],
   sizes: [NodeSize],
   is_eligible: [Bool],
@@ -30,7 +30,7 @@ spec fn is_set_of(node: Int, samples_of: [SampleSet], told: [Int], drawn: Sample
 
 proof fn gains_agree(
   node: Int,
-  picks: [greedy.Pick],
+  picks: [Pick],
   samples_of: [SampleSet],
   told: [Int],
   drawn: Samples,
@@ -39,7 +39,7 @@ proof fn gains_agree(
   require every pick in picks { is_set_of(pick.node, samples_of, told, drawn) }
 
   spec end = drawn.count.round_up(block_size)
-  spec earlier = told + picks.map(pick => Int(pick.node))
+  spec earlier = told + picked(picks)
   claim greedy.gain(node, samples_of, end, picks) == drawn.newly_covered(node, earlier)
 
   prove every sample in 0..end {
@@ -58,7 +58,7 @@ proof fn gains_agree(
 }
 
 proof fn picks_are_best(
-  picks: [greedy.Pick],
+  picks: [Pick],
   samples_of: [SampleSet],
   sizes: [NodeSize],
   is_eligible: [Bool],
@@ -82,12 +82,12 @@ proof fn picks_are_best(
   }
 
   claim every at, pick in picks {
-    is_best_pick(pick, told + picks.map(each => Int(each.node))[..at], sizes, is_eligible, drawn)
+    is_best_pick(pick, told + picked(picks)[..at], sizes, is_eligible, drawn)
   } by {
     prove every node in 0..samples_of.size {
       if is_eligible[node] {
         greedy.gain(node, samples_of, drawn.count.round_up(block_size), picks[..at])
-          == drawn.newly_covered(node, told + picks[..at].map(each => Int(each.node)))
+          == drawn.newly_covered(node, told + picked(picks[..at]))
       }
     } by {
       if is_eligible[node] { gains_agree(node, picks[..at], samples_of, told, drawn) }
