@@ -11,9 +11,10 @@ part internal/proofs/goal, internal/proofs/plan
 import ./internal/audience { Audience, NodeSize }
 import ./internal/cascade { Link, Node, is_network }
 import ./internal/certain { Certain }
-import ./internal/greedy { Pick, picked }
+import ./internal/greedy { Chooser, Pick, picked }
 import ./internal/interval
 import ./internal/sampling { Purpose, SampleCount, Samples }
+import ./internal/stop_rule { Progress, StoppingSets, choose_until_enough, hits_for }
 
 pub data Options {
   // More samples tell close rivals apart better, and take more time and memory.
@@ -579,9 +580,8 @@ fn Network.pick(
   picks
 }
 
-// Returns the picks, and whether they and the told nodes come to the goal, for certain or on the
-// stopping samples. The choosing samples would flatter the picks, and stop too soon. Stopping by
-// the measuring samples would favor lucky totals, whose ranges would then miss too often.
+// Returns the picks, and whether they and the told nodes come to the goal. This draws the samples,
+// and stop_rule.stet decides.
 fn Network.pick_for_goal(
   self,
   goal: Int,
@@ -615,55 +615,39 @@ fn Network.pick_for_goal(
     or result.0.size == limit
     or is_nothing_left(told + picked(result.0), is_eligible, drawn)
 
+  // These answers are exact, and need no samples.
   if goal == 0 { return ([], true) }
   audience = Audience.of(@sizes)
   if audience.people == 0 { return ([], false) }
 
   stopping = @samples_for(:stopping, audience, options)
-  var needed = hits_for(goal, audience.people, stopping.count, options.confidence)
-  if not told.is_empty() {
-    counts = stopping.count_hits(told)
-    prove every end in 0..=counts.size { 0 <= counts[..end].sum() <= stopping.count }
-    needed -= counts.sum()
+  hits_needed = hits_for(goal, audience.people, stopping.count, options.confidence)
+  var progress = Progress.new(goal, Certain.new(@links_into, @sure_links_from, @sizes), hits_needed)
+  progress.add(told, stopping.count_covered(told))
+  prove progress.is_enough() == @comes_to(goal, told, options)
+
+  // Gathering the samples is most of the work, so it's skipped if there would be no picks.
+  if progress.is_enough() or limit == 0 or not is_eligible.has(true) {
+    return ([], progress.is_enough())
   }
 
-  proof parts_add_up(stopping, [], told)
-  prove needed + stopping.covered(told)
-    == hits_for(goal, audience.people, stopping.count, options.confidence)
-  if needed <= 0 { return ([], true) }
-
-  // This comes second, since it can take far longer where the told nodes have many certain links.
-  sure = Certain.new(@links_into, @sure_links_from, @sizes, told)
-  prove (sure.people >= goal) == @comes_to(goal, told, options)
-  if sure.people >= goal { return ([], true) }
-  if limit == 0 or not is_eligible.has(true) { return ([], false) }
   choosing = @samples_for(:choosing, audience, options)
-  samples_of = choosing.gather(is_eligible, told)
-  counted_of = stopping.gather(is_eligible, told)
-  spec start = sure
-  quota = greedy.Quota { samples_of: counted_of, sample_count: stopping.count, needed }
-  (picks, is_enough) =
-    greedy.choose_until(samples_of, choosing.count, @sizes, is_eligible, limit, quota, sure, goal)
-  proof picks_are_best(picks, samples_of, @sizes, is_eligible, told, drawn)
-  proof nothing_is_left(picks, samples_of, is_eligible, told, drawn)
-  prove every pick in picks { is_set_of(pick.node, counted_of, told, stopping) }
-  proof quota_is_goal(self, goal, picks, quota, start, told, options)
+  choosing_sets = choosing.gather(is_eligible, told)
+  gathered = stopping.gather(is_eligible, told)
+  stopping_sets = StoppingSets { samples_of: gathered, sample_count: stopping.count }
+  chooser = Chooser.new(choosing_sets, choosing.count, @sizes, is_eligible)
+  spec with_told = progress
+  picks = choose_until_enough(chooser, edit progress, stopping_sets, limit)
+  proof picks_are_best(picks, choosing_sets, @sizes, is_eligible, told, drawn)
+  proof nothing_is_left(picks, choosing_sets, is_eligible, told, drawn)
+  prove every pick in picks { is_set_of(pick.node, gathered, told, stopping) }
+  proof enough_is_goal(self, picks, with_told, stopping_sets, told, options)
   prove every at in 0..picks.size { not @comes_to(goal, told + picked(picks)[..at], options) } by {
-    quota_is_goal(self, goal, picks[..at], quota, start, told, options)
+    enough_is_goal(self, picks[..at], with_told, stopping_sets, told, options)
     prove picked(picks[..at]) == picked(picks)[..at]
   }
 
-  (picks, is_enough)
-}
-
-// Returns the fewest samples for which the low end of the range comes to the goal. It's more than
-// there are if none are enough.
-fn hits_for(goal: Int, people: Int, samples: SampleCount, confidence: F64) -> Int {
-  claim 1 <= result <= samples + 1
-  claim if goal >= people { result > samples }
-
-  if goal >= people { return samples + 1 }
-  interval.hits_to_show(F64(goal) / F64(people), samples, confidence)
+  (picks, progress.is_enough())
 }
 
 // Names the picks, and measures them.

@@ -662,19 +662,6 @@ test "an estimate is refused for a bad number of choosing samples, though it dra
   expect school_town().estimate_round(starters, [], options) fails :bad_sample_count(0)
 }
 
-test "a goal takes more than its share of the samples, however large the counts are" {
-  // The low ends for 42 and 43 hits in 100 are 0.322 and 0.331.
-  expect hits_for(33, 100, 100, 0.95) == 43
-  (people, samples) = (1 << 61, 1 << 32)
-  expect hits_for(1, people, samples, 0.95) == 1
-
-  // The standard error is 32,768 hits, and the range reaches 1.96 of those to each side.
-  expect hits_for(people / 2, people, samples, 0.95) - samples / 2 is 64_223..=64_227
-  for goal in [people - 1, people, people + 1] {
-    expect hits_for(goal, people, samples, 0.95) == samples + 1
-  }
-}
-
 type Few = Int where 0 <= it < 5
 type Tenths = Int where 0 <= it <= 10
 

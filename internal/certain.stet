@@ -21,32 +21,36 @@ pub type Certain {
   claim every node, is_set in @is_counted { is_set == hears(node, @sources, @links_into) }
   claim @people == people_from(@sources, @links_into, @sizes)
 
+// Starts with no sources.
 pub fn Certain.new(
   links_into: [List<Link>],
   sure_links_from: [List<Node>],
   sizes: [NodeSize],
-  sources: [Node],
 ) -> Certain {
   proved require sizes.size == links_into.size < 1 << 32,
     are_sure_links(sure_links_from, links_into)
-  proved require every source in sources { source < sizes.size }
   claim identical(result.links_into, links_into) and result.sizes == sizes
-  claim result.sources == sources
+  claim result.sources.is_empty()
 
   is_counted = List.filled(sizes.size, false)
   proof just_the_marked_hear(is_counted, [], links_into)
-  var certain = Certain { links_into, sizes, sources: [], people: 0, sure_links_from, is_counted }
-  for at, source in sources {
-    invariant identical(certain.links_into, links_into) and certain.sizes == sizes
-    invariant certain.sources == sources[..at]
-
-    certain.add(source)
-  }
-
-  certain
+  Certain { links_into, sizes, sources: [], people: 0, sure_links_from, is_counted }
 }
 
-pub fn Certain.add(edit self, source: Node) {
+pub fn Certain.add_all(edit self, sources: [Node]) {
+  proved require every source in sources { source < @sizes.size }
+  claim identical(@links_into, old @links_into) and @sizes == old @sizes
+  claim @sources == old @sources + sources
+
+  for at, source in sources {
+    invariant identical(@links_into, old @links_into) and @sizes == old @sizes
+    invariant @sources == old @sources + sources[..at]
+
+    @add(source)
+  }
+}
+
+fn Certain.add(edit self, source: Node) {
   proved require source < @sizes.size
   claim terminates
   claim identical(@links_into, old @links_into) and @sizes == old @sizes

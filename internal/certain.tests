@@ -28,7 +28,8 @@ test "after each new source, the count is the plain version's" (
   }
 
   told = first.map(node => Node(node))
-  var certain = Certain.new(links_into, sure_links_from, sizes, told), sources = copy told
+  var certain = Certain.new(links_into, sure_links_from, sizes), sources = copy told
+  certain.add_all(told)
   expect certain.people == plain_people(arrows, sources)
   for source in later {
     certain.add(source)

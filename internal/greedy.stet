@@ -4,7 +4,6 @@ part proofs/greedy
 
 import ./audience { NodeSize }
 import ./cascade { Node }
-import ./certain { Certain, people_from }
 import ./sample_sets { Covered, SampleSet, block_size }
 
 // A node, its size, and how many samples it covers that no earlier pick does.
@@ -41,88 +40,20 @@ pub fn choose(
   for done in 0..count {
     invariant chooser.picks.size == done and chooser.covered.capacity() == end
 
-    if chooser.pick_next() is none { break }
+    if chooser.pick_next(at_least: 0) is none { break }
   }
 
   chooser.picks
 }
 
-// A second set of samples, which has no say in the order of the picks, and how many of them the
-// picks need to cover.
-pub data Quota { samples_of: [SampleSet], sample_count: Size, needed: Int }
-
-// Returns the first of `choose`'s picks, and whether they're enough. They are if they fill the
-// quota, or bring the people who are `certain` to hear up to the goal. It stops as soon as they're
-// enough, or at the limit, or when no node that's left covers a new sample.
-pub fn choose_until(
-  samples_of: [SampleSet],
-  sample_count: Size,
-  sizes: [NodeSize],
-  is_eligible: [Bool],
-  limit: Int,
-  quota: Quota,
-  take certain: Certain,
-  goal: Int,
-) -> (List<Pick>, Bool) {
-  proved require is_eligible.size == samples_of.size, samples_of.size <= 1 << 32
-  proved require sizes.size == samples_of.size
-  proved require every samples in samples_of { samples.ends_by(sample_count.ceil_div(block_size)) }
-  proved require limit >= 0, quota.samples_of.size == samples_of.size
-  proved require certain.sizes.size == samples_of.size
-  proved require every samples in quota.samples_of {
-    samples.ends_by(quota.sample_count.ceil_div(block_size))
-  }
-
-  spec end = sample_count.round_up(block_size)
-  claim terminates
-  claim every at, pick in result.0 {
-    is_best(pick, samples_of, end, sizes, is_eligible, result.0[..at])
-  }
-
-  claim result.0.size <= min(limit, is_eligible.count(is_set => is_set))
-  claim every pick in result.0 { pick.newly_covered > 0 }
-
-  // It stops no later than it has to, and no sooner.
-  spec start = old certain
-  claim every at in 0..result.0.size { not are_enough(result.0[..at], quota, start, goal) }
-  claim result.1 == are_enough(result.0, quota, start, goal)
-  claim result.1 or result.0.size == limit or is_exhausted(samples_of, end, is_eligible, result.0)
-
-  var chooser = Chooser.new(samples_of, sample_count, sizes, is_eligible), picks = List<Pick>()
-  var counted = Covered.new(quota.sample_count), hits = 0
-  spec quota_end = quota.sample_count.round_up(block_size)
-  for done in 0..limit {
-    invariant picks.size == done and picks == chooser.picks
-    invariant identical(chooser.samples_of, samples_of) and chooser.is_eligible == is_eligible
-    invariant chooser.covered.capacity() == end and chooser.sizes == sizes
-    invariant every pick in picks { pick.newly_covered > 0 }
-    invariant covers(counted, quota.samples_of, quota_end, picks) and hits == quota.hits(picks)
-    invariant identical(certain.links_into, start.links_into) and certain.sizes == start.sizes
-    invariant certain.sources == start.sources + picked(picks)
-    invariant every at in 0..picks.size { not are_enough(picks[..at], quota, start, goal) }
-
-    if hits >= quota.needed or certain.people >= goal { break }
-    best = chooser.pick_next() else break
-    if best.newly_covered == 0 { break }
-    proof counts_agree(counted, best.node, quota.samples_of, quota_end, picks)
-    proof hits_add_up(quota, picks, best)
-    hits += counted.count_new(quota.samples_of[best.node])
-    counted.add_all(quota.samples_of[best.node])
-    certain.add(best.node)
-    picks.push(best)
-  }
-
-  (picks, hits >= quota.needed or certain.people >= goal)
-}
-
 // The picks so far, and the eligible nodes that are left.
-type Chooser {
-  samples_of: [SampleSet],
-  sizes: [NodeSize],
-  is_eligible: [Bool],
-  covered: Covered,
+pub type Chooser {
+  pub readonly samples_of: [SampleSet],
+  pub readonly sizes: [NodeSize],
+  pub readonly is_eligible: [Bool],
+  pub readonly covered: Covered,
+  pub readonly picks: List<Pick>,
   waiting: Heap<Pick>,
-  picks: List<Pick>,
 }
   claim @is_eligible.size == @samples_of.size and @sizes.size == @samples_of.size
   claim every samples in @samples_of { samples.ends_by(@covered.capacity() / block_size) }
@@ -133,7 +64,7 @@ type Chooser {
     is_best(pick, @samples_of, @covered.capacity(), @sizes, @is_eligible, @picks[..at])
   }
 
-fn Chooser.new(
+pub fn Chooser.new(
   samples_of: [SampleSet],
   sample_count: Size,
   sizes: [NodeSize],
@@ -169,15 +100,23 @@ fn Chooser.new(
     }
   }
 
-  Chooser { samples_of, sizes, is_eligible, covered, waiting, picks: [] }
+  Chooser { samples_of, sizes, is_eligible, covered, picks: [], waiting }
 }
 
-// Adds the best node that's left to the picks, and returns it.
-fn Chooser.pick_next(edit self) -> Pick? {
+// Adds the best node that's left to the picks and returns it, if it covers at least this many new
+// samples.
+pub fn Chooser.pick_next(edit self, at_least: Size) -> Pick? {
   spec end = (old @covered).capacity()
   claim identical(@samples_of, old @samples_of) and @is_eligible == old @is_eligible
   claim @sizes == old @sizes and @covered.capacity() == end
-  claim (result is none) == ((old @waiting).size == 0)
+  claim if at_least == 0 { (result is none) == ((old @waiting).size == 0) }
+  claim if result is some(pick) { pick.newly_covered >= at_least }
+  claim if result is none {
+    every node in 0..@samples_of.size {
+      if is_left(node, @is_eligible, @picks) { gain(node, @samples_of, end, @picks) < at_least }
+    }
+  }
+
   claim @picks == if result is some(pick) { old @picks + [pick] } else { old @picks }
 
   // A count in the heap may be out of date, but it can only be too high. So only the best one needs
@@ -202,6 +141,7 @@ fn Chooser.pick_next(edit self) -> Pick? {
     queue[0].newly_covered == gain(queue[0].node, @samples_of, end, @picks)
   }
 
+  if (try @waiting.peek()).newly_covered < at_least { return none }
   best = try @waiting.pop(is_better)
   prove best.newly_covered == gain(best.node, @samples_of, end, @picks)
   proof first_is_best(best, queue, @samples_of, end, @sizes, @is_eligible, @picks)
@@ -257,17 +197,6 @@ pub spec fn is_exhausted(
   every node in 0..samples_of.size {
     if node < is_eligible.size and is_eligible[node] { gain(node, samples_of, end, picks) == 0 }
   }
-}
-
-pub spec fn are_enough(picks: [Pick], quota: Quota, start: Certain, goal: Int) -> Bool {
-  sources = start.sources + picked(picks)
-  quota.hits(picks) >= quota.needed or people_from(sources, start.links_into, start.sizes) >= goal
-}
-
-// The number of the quota's samples that the picks cover.
-pub spec fn Quota.hits(self, picks: [Pick]) -> Int {
-  range_list(0, @sample_count.round_up(block_size))
-    .count(sample => is_covered(sample, @samples_of, picks))
 }
 
 // Whether a node is eligible and hasn't been picked.

@@ -218,6 +218,18 @@ fn NodeSet.has_any(self, others: [Node]) -> Bool {
   not @nodes.is_empty() and others.any(node => @is_member[node])
 }
 
+// Returns how many of the samples hold any of the nodes.
+pub fn Samples.count_covered(self, nodes: [Node]) -> Int {
+  proved require @have_targets(), 1 <= @count <= max_samples
+  proved require every node in nodes { node < @links_into.size }
+  claim result == @covered(nodes) and 0 <= result <= @count
+
+  if nodes.is_empty() { return 0 }
+  counts = @count_hits(nodes)
+  prove every end in 0..=counts.size { 0 <= counts[..end].sum() <= @count }
+  counts.sum()
+}
+
 // Draws the samples. For each of the nodes, returns how many hold it and no earlier one.
 pub fn Samples.count_hits(self, nodes: [Node]) -> List<Int> {
   proved require @have_targets(), 1 <= @count <= max_samples

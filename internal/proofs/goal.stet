@@ -101,17 +101,17 @@ proof fn rounds_agree(
   )
 }
 
-proof fn hits_agree(picks: [Pick], quota: greedy.Quota, told: [Int], drawn: Samples) {
-  require 0 <= drawn.count <= sampling.max_samples, quota.sample_count == drawn.count
-  require every pick in picks { is_set_of(pick.node, quota.samples_of, told, drawn) }
+proof fn hits_agree(picks: [Pick], sets: StoppingSets, told: [Int], drawn: Samples) {
+  require 0 <= drawn.count <= sampling.max_samples, sets.sample_count == drawn.count
+  require every pick in picks { is_set_of(pick.node, sets.samples_of, told, drawn) }
 
   spec nodes = picked(picks)
   spec end = drawn.count.round_up(block_size)
-  claim drawn.covered(told + nodes) == drawn.covered(told) + quota.hits(picks)
+  claim drawn.covered(told + nodes) == drawn.covered(told) + sets.hits(picks)
 
   parts_add_up(drawn, nodes, told)
   prove every sample in 0..end {
-    greedy.is_covered(sample, quota.samples_of, picks)
+    greedy.is_covered(sample, sets.samples_of, picks)
       == (drawn.is_covered(sample, nodes) and not drawn.is_covered(sample, told))
   }
 
@@ -122,31 +122,30 @@ proof fn hits_agree(picks: [Pick], quota: greedy.Quota, told: [Int], drawn: Samp
     == 0
 }
 
-// The picks are enough for the greedy choice just when they come to the goal.
-proof fn quota_is_goal(
+// The picks are enough after the told nodes just when they all come to the goal.
+proof fn enough_is_goal(
   network: Network,
-  goal: Int,
   picks: [Pick],
-  quota: greedy.Quota,
-  start: Certain,
+  with_told: Progress,
+  sets: StoppingSets,
   told: [Int],
   options: Options,
 ) {
   spec drawn = network.drawn(:stopping, options)
+  spec goal = with_told.goal
 
-  require goal > 0, options.are_valid(), network.sizes.sum() > 0, quota.sample_count == drawn.count
-  require every pick in picks { is_set_of(pick.node, quota.samples_of, told, drawn) }
-  require identical(start.links_into, network.links_into), start.sizes == network.sizes
-  require start.sources == told
-  require goal <= Int.max_value(), network.sizes.sum() <= 1 << 62
-  require quota.needed + drawn.covered(told)
+  require goal > 0, options.are_valid(), network.sizes.sum() > 0, sets.sample_count == drawn.count
+  require every pick in picks { is_set_of(pick.node, sets.samples_of, told, drawn) }
+  require identical(with_told.certain.links_into, network.links_into)
+  require with_told.certain.sizes == network.sizes, with_told.certain.sources == told
+  require network.sizes.sum() <= 1 << 62, with_told.hits == drawn.covered(told)
+  require with_told.hits_needed
     == hits_for(goal, network.sizes.sum(), drawn.count, options.confidence)
 
-  spec nodes = picked(picks)
-  claim greedy.are_enough(picks, quota, start, goal)
-    == network.comes_to(goal, told + nodes, options)
+  claim stop_rule.are_enough(picks, with_told, sets)
+    == network.comes_to(goal, told + picked(picks), options)
 
-  hits_agree(picks, quota, told, drawn)
+  hits_agree(picks, sets, told, drawn)
 }
 
 proof fn nothing_is_left(

@@ -1,9 +1,9 @@
-// Why a count in the heap is never too low, and why a quota's counts add up.
+// Why a count in the heap is never too low.
 
 part of greedy
 
 // Whether `covered` has just the samples that the picks cover.
-spec fn covers(covered: Covered, samples_of: [SampleSet], end: Int, picks: [Pick]) -> Bool {
+pub spec fn covers(covered: Covered, samples_of: [SampleSet], end: Int, picks: [Pick]) -> Bool {
   covered.capacity() == end
     and every sample in 0..end { covered.has(sample) == is_covered(sample, samples_of, picks) }
 }
@@ -29,7 +29,7 @@ spec fn is_queue(
     }
 }
 
-proof fn counts_agree(
+pub proof fn counts_agree(
   covered: Covered,
   node: Int,
   samples_of: [SampleSet],
@@ -62,10 +62,4 @@ proof fn first_is_best(
   require first.newly_covered == gain(first.node, samples_of, end, picks)
 
   claim is_best(first, samples_of, end, sizes, is_eligible, picks)
-}
-
-proof fn hits_add_up(quota: Quota, picks: [Pick], next: Pick) {
-  spec end = quota.sample_count.round_up(block_size)
-  claim quota.hits(picks + [next])
-    == quota.hits(picks) + gain(next.node, quota.samples_of, end, picks)
 }
