@@ -332,22 +332,10 @@ pub fn Network.choose_round(
     }
   }
 
-  options.check()
-  already = @find_all(told)
-  prove told_nodes == already.map(node => Int(node))
-  is_eligible = @mark_candidates(eligible, already)
-  prove every node in 0..@numbers.size {
-    (any other in already { other == node }) == told.has(@numbers.key_at(node))
-  }
-
-  prove is_eligible == @names().map(name => is_allowed(name, eligible) and not told.has(name))
-  picks = @pick(count, is_eligible, already, options)
-  RoundPlan { starters, reach } = @plan_of(picks, already, options)
-  prove @nodes_of(starters) == picked(picks)
-  prove every at in 0..picks.size {
-    told_nodes + @nodes_of(starters)[..at] == already + picked(picks)[..at]
-  }
-
+  request = @check_request(told, eligible, options)
+  picks = @pick(count, request)
+  RoundPlan { starters, reach } = @plan_of(picks, request)
+  proof picks_are_in_turn(self, starters, picks, request, told, eligible)
   prove every at, starter in starters {
     if @drawn(:measuring, options).adds_nobody(@node_of(starter.name), told_nodes) {
       starter.gain == 0.0
@@ -451,19 +439,15 @@ pub fn Network.choose_for_goal(
 
   if goal < 0 { fail BadGoal.negative_goal(goal) }
   if limit < 0 { fail BadGoal.negative_limit(limit) }
-  options.check()
-  already = @find_all(told)
-  is_eligible = @mark_candidates(eligible, already)
-  prove told_nodes == already.map(node => Int(node))
-
-  prove is_eligible == @names().map(name => is_allowed(name, eligible) and not told.has(name))
-  (picks, is_enough) = @pick_for_goal(goal, limit, is_eligible, already, options)
-  RoundPlan { starters, reach } = @plan_of(picks, already, options)
+  request = @check_request(told, eligible, options)
+  (picks, is_enough) = @pick_for_goal(goal, limit, request)
+  RoundPlan { starters, reach } = @plan_of(picks, request)
   prove every at in 0..picks.size {
-    told_nodes + @nodes_of(starters)[..at] == already + picked(picks)[..at]
+    told_nodes + @nodes_of(starters)[..at] == request.told_nodes + picked(picks)[..at]
   }
 
-  prove told_nodes + @nodes_of(starters) == already + picked(picks)
+  prove told_nodes + @nodes_of(starters) == request.told_nodes + picked(picks)
+  proof picks_are_in_turn(self, starters, picks, request, told, eligible)
   proof is_the_round(self, RoundPlan { starters, reach }, told, eligible, options)
   proof certain.is_within_audience(told_nodes + @nodes_of(starters), @links_into, @sizes)
 
@@ -507,113 +491,87 @@ pub fn Network.estimate_round(
   reach
 }
 
-// Marks the nodes that can be chosen, which are those that are eligible and not told.
-fn Network.mark_candidates(self, eligible: [Text]?, told: [Node]) -> List<Bool> {
-  proved require every node in told { node < @numbers.size }
-  claim succeeds == @has_all(eligible else [])
-  claim if fails problem { @lacks_name(problem, eligible else []) }
-  claim if succeeds { result.size == @numbers.size }
-  claim if succeeds {
-    every node, is_set in result {
-      is_set
-        == (is_allowed(@numbers.key_at(node), eligible) and not any other in told { other == node })
-    }
+// A request to choose starters, once it has been checked. Throughout the package, `told` is names
+// and `told_nodes` is their numbers, and a candidate is a node that's eligible and not told.
+data Request { told_nodes: List<Node>, is_candidate: List<Bool>, options: Options }
+
+fn Network.check_request(self, told: [Text], eligible: [Text]?, options: Options) -> Request {
+  spec listed = eligible else []
+  claim succeeds == (options.are_valid() and @has_all(told) and @has_all(listed))
+  claim if fails problem {
+    options.has_problem(problem) or @lacks_name(problem, told) or @lacks_name(problem, listed)
   }
 
-  var is_eligible = @mark_eligible(eligible)
-  rule_out(edit is_eligible, told)
-  is_eligible
+  claim if succeeds {
+    @is_request_for(result, told, eligible) and identical(result.options, options)
+  }
+
+  options.check()
+  told_nodes = @find_all(told)
+  var is_candidate = List.filled(@numbers.size, eligible is none)
+  set_flags(edit is_candidate, @find_all(eligible else []), true)
+  prove every node, is_set in is_candidate { is_set == is_allowed(@numbers.key_at(node), eligible) }
+
+  set_flags(edit is_candidate, told_nodes, false)
+  prove every node in 0..@numbers.size {
+    (any other in told_nodes { other == node }) == told.has(@numbers.key_at(node))
+  }
+
+  prove every node, is_set in is_candidate {
+    is_set == (is_allowed(@numbers.key_at(node), eligible) and not told.has(@numbers.key_at(node)))
+  }
+
+  Request { told_nodes, is_candidate, options }
 }
 
-fn Network.mark_eligible(self, eligible: [Text]?) -> List<Bool> {
-  claim succeeds == @has_all(eligible else [])
-  claim if fails problem { @lacks_name(problem, eligible else []) }
-  claim if succeeds { result.size == @numbers.size }
-  claim if succeeds {
-    every node, is_set in result {
-      is_set == if eligible is some(names) { names.has(@numbers.key_at(node)) } else { true }
-    }
+fn set_flags(edit flags: [Bool], nodes: [Node], value: Bool) {
+  proved require every node in nodes { node < flags.size }
+  claim every node, flag in flags {
+    flag == if any other in nodes { other == node } { value } else { (old flags)[node] }
   }
 
-  names = eligible else return List.filled(@links_into.size, true)
-  var is_eligible = List.filled(@links_into.size, false)
-  for node in @find_all(names) { is_eligible[node] = true }
-  is_eligible
+  for node in nodes { flags[node] = value }
 }
 
-fn rule_out(edit is_eligible: [Bool], nodes: [Node]) {
-  proved require every node in nodes { node < is_eligible.size }
-  claim every node, is_set in is_eligible {
-    is_set == ((old is_eligible)[node] and not any other in nodes { other == node })
-  }
+fn Network.pick(self, count: Int, request: Request) -> List<Pick> {
+  proved require @fits(request)
+  claim if succeeds { @are_best_picks(result, request) }
 
-  for node in nodes { is_eligible[node] = false }
-}
-
-fn Network.pick(
-  self,
-  count: Int,
-  is_eligible: [Bool],
-  told: [Node],
-  options: Options,
-) -> List<Pick> {
-  proved require is_eligible.size == @numbers.size and options.are_valid()
-  proved require every node in told { node < @numbers.size }
-
-  spec drawn = @drawn(:choosing, options)
-  claim if succeeds {
-    every at, pick in result {
-      is_best_pick(pick, told + picked(result)[..at], @sizes, is_eligible, drawn)
-    }
-  }
-
-  eligible_count = is_eligible.count(is_set => is_set)
+  Request { told_nodes, is_candidate, options } = request
+  candidate_count = is_candidate.count(is_set => is_set)
   if count < 0 { fail Problem.bad_starter_count(count) }
-  if count > eligible_count { fail Problem.too_few_eligible(eligible_count) }
+  if count > candidate_count { fail Problem.too_few_eligible(candidate_count) }
 
   if count == 0 { return [] }
   audience = Audience.of(@sizes)
   choosing = @samples_for(:choosing, audience, options)
-  samples_of = choosing.gather(is_eligible, told)
-  picks = greedy.choose(samples_of, choosing.count, @sizes, is_eligible, count)
-  proof picks_are_best(picks, samples_of, @sizes, is_eligible, told, drawn)
+  samples_of = choosing.gather(is_candidate, told_nodes)
+  picks = greedy.choose(samples_of, choosing.count, @sizes, is_candidate, count)
+  proof picks_are_best(picks, samples_of, @sizes, is_candidate, told_nodes, choosing)
   picks
 }
 
 // Returns the picks, and whether they and the told nodes come to the goal. This draws the samples,
 // and stop_rule.stet decides.
-fn Network.pick_for_goal(
-  self,
-  goal: Int,
-  limit: Int,
-  is_eligible: [Bool],
-  told: [Node],
-  options: Options,
-) -> (List<Pick>, Bool) {
-  proved require is_eligible.size == @numbers.size and options.are_valid()
-  proved require every node in told { node < @numbers.size }
-  proved require goal >= 0 and limit >= 0
-
-  spec drawn = @drawn(:choosing, options)
-  claim result.0.size <= min(limit, is_eligible.count(is_set => is_set))
-  claim every j in 0..result.0.size {
-    every i in 0..j { result.0[i].node != result.0[j].node }
+fn Network.pick_for_goal(self, goal: Int, limit: Int, request: Request) -> (List<Pick>, Bool) {
+  proved require @fits(request), goal >= 0, limit >= 0
+  claim result.0.size <= min(limit, request.is_candidate.count(is_set => is_set))
+  claim every pick in result.0 { pick.newly_covered > 0 }
+  claim @are_best_picks(result.0, request)
+  claim every at in 0..result.0.size {
+    not @comes_to(goal, request.told_nodes + picked(result.0)[..at], request.options)
   }
 
-  claim every pick in result.0 {
-    pick.node < is_eligible.size and is_eligible[pick.node] and pick.newly_covered > 0
-  }
-
-  claim every at, pick in result.0 {
-    is_best_pick(pick, told + picked(result.0)[..at], @sizes, is_eligible, drawn)
-  }
-
-  claim every at in 0..result.0.size { not @comes_to(goal, told + picked(result.0)[..at], options) }
-
-  claim result.1 == @comes_to(goal, told + picked(result.0), options)
+  claim result.1 == @comes_to(goal, request.told_nodes + picked(result.0), request.options)
   claim result.1
     or result.0.size == limit
-    or is_nothing_left(told + picked(result.0), is_eligible, drawn)
+    or is_nothing_left(
+      request.told_nodes + picked(result.0),
+      request.is_candidate,
+      @drawn(:choosing, request.options),
+    )
+
+  Request { told_nodes, is_candidate, options } = request
 
   // These answers are exact, and need no samples.
   if goal == 0 { return ([], true) }
@@ -623,27 +581,29 @@ fn Network.pick_for_goal(
   stopping = @samples_for(:stopping, audience, options)
   hits_needed = hits_for(goal, audience.people, stopping.count, options.confidence)
   var progress = Progress.new(goal, Certain.new(@links_into, @sure_links_from, @sizes), hits_needed)
-  progress.add(told, stopping.count_covered(told))
-  prove progress.is_enough() == @comes_to(goal, told, options)
+  progress.add(told_nodes, stopping.count_covered(told_nodes))
+  prove progress.is_enough() == @comes_to(goal, told_nodes, options)
 
   // Gathering the samples is most of the work, so it's skipped if there would be no picks.
-  if progress.is_enough() or limit == 0 or not is_eligible.has(true) {
+  if progress.is_enough() or limit == 0 or not is_candidate.has(true) {
     return ([], progress.is_enough())
   }
 
   choosing = @samples_for(:choosing, audience, options)
-  choosing_sets = choosing.gather(is_eligible, told)
-  gathered = stopping.gather(is_eligible, told)
+  choosing_sets = choosing.gather(is_candidate, told_nodes)
+  gathered = stopping.gather(is_candidate, told_nodes)
   stopping_sets = StoppingSets { samples_of: gathered, sample_count: stopping.count }
-  chooser = Chooser.new(choosing_sets, choosing.count, @sizes, is_eligible)
+  chooser = Chooser.new(choosing_sets, choosing.count, @sizes, is_candidate)
   spec with_told = progress
   picks = choose_until_enough(chooser, edit progress, stopping_sets, limit)
-  proof picks_are_best(picks, choosing_sets, @sizes, is_eligible, told, drawn)
-  proof nothing_is_left(picks, choosing_sets, is_eligible, told, drawn)
-  prove every pick in picks { is_set_of(pick.node, gathered, told, stopping) }
-  proof enough_is_goal(self, picks, with_told, stopping_sets, told, options)
-  prove every at in 0..picks.size { not @comes_to(goal, told + picked(picks)[..at], options) } by {
-    enough_is_goal(self, picks[..at], with_told, stopping_sets, told, options)
+  proof picks_are_best(picks, choosing_sets, @sizes, is_candidate, told_nodes, choosing)
+  proof nothing_is_left(picks, choosing_sets, is_candidate, told_nodes, choosing)
+  prove every pick in picks { is_set_of(pick.node, gathered, told_nodes, stopping) }
+  proof enough_is_goal(self, picks, with_told, stopping_sets, told_nodes, options)
+  prove every at in 0..picks.size {
+    not @comes_to(goal, told_nodes + picked(picks)[..at], options)
+  } by {
+    enough_is_goal(self, picks[..at], with_told, stopping_sets, told_nodes, options)
     prove picked(picks[..at]) == picked(picks)[..at]
   }
 
@@ -651,22 +611,13 @@ fn Network.pick_for_goal(
 }
 
 // Names the picks, and measures them.
-fn Network.plan_of(self, picks: [Pick], told: [Node], options: Options) -> RoundPlan {
-  proved require every pick in picks { pick.node < @numbers.size }
-  proved require every node in told { node < @numbers.size }
-  proved require options.are_valid()
+fn Network.plan_of(self, picks: [Pick], request: Request) -> RoundPlan {
+  proved require @fits(request), every pick in picks { pick.node < @numbers.size }
 
-  spec nodes = picked(picks)
-  claim result.starters.size == picks.size and @nodes_of(result.starters) == nodes
-  claim every at, starter in result.starters {
-    starter.name == @numbers.key_at(picks[at].node)
-      and starter.newly_covered == picks[at].newly_covered
-      and @is_gain(starter.gain, picks[at].node, told + nodes[..at], options)
-  }
+  claim @are_starters_for(result.starters, picks, request)
+  claim @is_round_reach(result.reach, picked(picks), request.told_nodes, request.options)
 
-  claim @is_round_reach(result.reach, nodes, told, options)
-
-  (gains, reach) = @measure(picks.map(pick => pick.node), told, options)
+  (gains, reach) = @measure(picks.map(pick => pick.node), request.told_nodes, request.options)
   starters = List.filled_by(picks.size, at => Starter {
     name: @numbers.key_at(picks[at].node),
     gain: gains[at],
@@ -681,43 +632,46 @@ fn Network.plan_of(self, picks: [Pick], told: [Node], options: Options) -> Round
 fn Network.measure(
   self,
   starters: [Node],
-  told: [Node],
+  told_nodes: [Node],
   options: Options,
 ) -> (List<F64>, RoundReach) {
   proved require every node in starters { node < @numbers.size }
-  proved require every node in told { node < @numbers.size }
+  proved require every node in told_nodes { node < @numbers.size }
   proved require options.are_valid()
   claim result.0.size == starters.size
-  claim every at, gain in result.0 { @is_gain(gain, starters[at], told + starters[..at], options) }
-  claim @is_round_reach(result.1, starters, told, options)
+  claim every at, gain in result.0 {
+    @is_gain(gain, starters[at], told_nodes + starters[..at], options)
+  }
+
+  claim @is_round_reach(result.1, starters, told_nodes, options)
 
   // These answers are exact, and with no people there would be no targets to sample.
   no_reach = RoundReach { told: nobody, added: nobody, total: nobody }
-  if starters.is_empty() and told.is_empty() { return ([], no_reach) }
+  if starters.is_empty() and told_nodes.is_empty() { return ([], no_reach) }
   audience = Audience.of(@sizes)
   if audience.people == 0 { return (List.filled(starters.size, 0.0), no_reach) }
 
   // The told nodes go first, so a sample that holds one counts for no starter.
-  counts = @samples_for(:measuring, audience, options).count_hits(told + starters)
-  (told_counts, new_counts) = (counts[..told.size], counts[told.size..])
+  counts = @samples_for(:measuring, audience, options).count_hits(told_nodes + starters)
+  (told_counts, new_counts) = (counts[..told_nodes.size], counts[told_nodes.size..])
   spec drawn = @drawn(:measuring, options)
-  proof parts_add_up(drawn, starters, told)
-  prove (told + starters)[..told.size] == told
-  prove told_counts.sum() == drawn.covered(told)
-  prove new_counts.sum() == drawn.added(starters, told)
+  proof parts_add_up(drawn, starters, told_nodes)
+  prove (told_nodes + starters)[..told_nodes.size] == told_nodes
+  prove told_counts.sum() == drawn.covered(told_nodes)
+  prove new_counts.sum() == drawn.added(starters, told_nodes)
   prove every count in counts { count >= 0 }
   prove every end in 0..=new_counts.size { 0 <= new_counts[..end].sum() <= new_counts.sum() }
 
   gains = new_counts.map(count => people_for(count, audience.people, options))
   total = reach_for(counts.sum(), audience.people, options)
-  prove @is_reach_of(total, drawn.covered(told + starters), options)
+  prove @is_reach_of(total, drawn.covered(told_nodes + starters), options)
 
   // When one part is empty it's exactly 0, and the other is the whole.
-  if told.is_empty() {
+  if told_nodes.is_empty() {
     return (gains, RoundReach { told: nobody, added: total, total })
   }
 
-  told_set = Set.of(told)
+  told_set = Set.of(told_nodes)
   if starters.all(node => told_set.has(node)) {
     return (gains, RoundReach { told: total, added: nobody, total })
   }
@@ -870,6 +824,50 @@ spec fn Network.none_covers_more(self, nodes: [Int], eligible: [Text]?, options:
     if is_allowed(@numbers.key_at(rival), eligible) {
       @drawn(:choosing, options).newly_covered(rival, nodes) == 0
     }
+  }
+}
+
+// Whether a request has good options, and is about this network's nodes.
+spec fn Network.fits(self, request: Request) -> Bool {
+  request.options.are_valid()
+    and request.is_candidate.size == @numbers.size
+    and every node in request.told_nodes { node < @numbers.size }
+}
+
+spec fn Network.is_request_for(self, request: Request, told: [Text], eligible: [Text]?) -> Bool {
+  @fits(request)
+    and @nodes_named(told) == request.told_nodes.map(node => Int(node))
+    and request.is_candidate
+      == @names().map(name => is_allowed(name, eligible) and not told.has(name))
+}
+
+// Whether the starters are the picks by name, each with its gain.
+spec fn Network.are_starters_for(
+  self,
+  starters: [Starter],
+  picks: [Pick],
+  request: Request,
+) -> Bool {
+  starters.size == picks.size
+    and @nodes_of(starters) == picked(picks)
+    and every at, starter in starters {
+      earlier = request.told_nodes + picked(picks)[..at]
+      picks[at].node < @numbers.size
+        and starter.name == @numbers.key_at(picks[at].node)
+        and starter.newly_covered == picks[at].newly_covered
+        and @is_gain(starter.gain, picks[at].node, earlier, request.options)
+    }
+}
+
+// Whether each pick is the right one to follow the told nodes and the picks before it.
+spec fn Network.are_best_picks(self, picks: [Pick], request: Request) -> Bool {
+  drawn = @drawn(:choosing, request.options)
+  every at, pick in picks {
+    earlier = request.told_nodes + picked(picks)[..at]
+    pick.node < request.is_candidate.size
+      and request.is_candidate[pick.node]
+      and not picked(picks)[..at].has(pick.node)
+      and is_best_pick(pick, earlier, @sizes, request.is_candidate, drawn)
   }
 }
 

@@ -8,33 +8,6 @@ spec fn is_nothing_left(chosen: [Int], is_eligible: [Bool], drawn: Samples) -> B
   }
 }
 
-// Whether each starter is the right one to follow the told nodes and the starters before it.
-spec fn are_in_turn(
-  network: Network,
-  starters: [Starter],
-  told: [Int],
-  eligible: [Text]?,
-  options: Options,
-) -> Bool {
-  every at, starter in starters {
-    is_next(network, starter, told + network.nodes_of(starters)[..at], eligible, options)
-  }
-}
-
-spec fn is_next(
-  network: Network,
-  starter: Starter,
-  earlier: [Int],
-  eligible: [Text]?,
-  options: Options,
-) -> Bool {
-  node = network.node_of(starter.name)
-  is_allowed(starter.name, eligible)
-    and not earlier.has(node)
-    and network.is_best(starter, earlier, eligible, network.drawn(:choosing, options))
-    and network.is_gain(starter.gain, node, earlier, options)
-}
-
 // Ties are always settled the same way, so only one starter can be next at each turn.
 proof fn turns_agree(
   network: Network,

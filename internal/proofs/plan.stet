@@ -95,6 +95,68 @@ proof fn picks_are_best(
   }
 }
 
+// Whether each starter is the right one to follow the told nodes and the starters before it.
+spec fn are_in_turn(
+  network: Network,
+  starters: [Starter],
+  told: [Int],
+  eligible: [Text]?,
+  options: Options,
+) -> Bool {
+  every at, starter in starters {
+    is_next(network, starter, told + network.nodes_of(starters)[..at], eligible, options)
+  }
+}
+
+spec fn is_next(
+  network: Network,
+  starter: Starter,
+  earlier: [Int],
+  eligible: [Text]?,
+  options: Options,
+) -> Bool {
+  node = network.node_of(starter.name)
+  is_allowed(starter.name, eligible)
+    and not earlier.has(node)
+    and network.is_best(starter, earlier, eligible, network.drawn(:choosing, options))
+    and network.is_gain(starter.gain, node, earlier, options)
+}
+
+proof fn picks_are_in_turn(
+  network: Network,
+  starters: [Starter],
+  picks: [Pick],
+  request: Request,
+  told: [Text],
+  eligible: [Text]?,
+) {
+  require network.is_request_for(request, told, eligible), network.are_best_picks(picks, request)
+  require network.are_starters_for(starters, picks, request)
+
+  spec told_nodes = network.nodes_named(told)
+  claim are_in_turn(network, starters, told_nodes, eligible, request.options)
+
+  prove every node, is_set in request.is_candidate {
+    is_set == (is_allowed(network.numbers.key_at(node), eligible) and not told_nodes.has(node))
+  }
+
+  prove every at, starter in starters {
+    is_next(
+      network,
+      starter,
+      told_nodes + network.nodes_of(starters)[..at],
+      eligible,
+      request.options,
+    )
+  } by {
+    spec earlier = told_nodes + network.nodes_of(starters)[..at]
+    prove earlier == request.told_nodes + picked(picks)[..at]
+    prove network.node_of(starter.name) == picks[at].node
+    prove is_allowed(starter.name, eligible) and not earlier.has(picks[at].node)
+    prove network.is_best(starter, earlier, eligible, network.drawn(:choosing, request.options))
+  }
+}
+
 proof fn parts_add_up(drawn: Samples, starters: [Int], told: [Int]) {
   require drawn.count >= 0
 
