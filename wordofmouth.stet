@@ -929,15 +929,15 @@ spec fn Network.is_round_reach(
   self,
   reach: RoundReach,
   starters: [Int],
-  told: [Int],
+  told_nodes: [Int],
   options: Options,
 ) -> Bool {
-  @is_reach(reach.told, told, options)
-    and @is_reach(reach.total, told + starters, options)
-    and if every node in starters { told.has(node) } {
+  @is_reach(reach.told, told_nodes, options)
+    and @is_reach(reach.total, told_nodes + starters, options)
+    and if every node in starters { told_nodes.has(node) } {
       is_zero(reach.added)
     } else {
-      @is_reach_of(reach.added, @drawn(:measuring, options).added(starters, told), options)
+      @is_reach_of(reach.added, @drawn(:measuring, options).added(starters, told_nodes), options)
     }
 }
 

@@ -27,9 +27,9 @@ test "after each new source, the count is the plain version's" (
     if is_sure { sure_links_from[from].push(to) }
   }
 
-  told = first.map(node => Node(node))
-  var certain = Certain.new(links_into, sure_links_from, sizes), sources = copy told
-  certain.add_all(told)
+  told_nodes = first.map(node => Node(node))
+  var certain = Certain.new(links_into, sure_links_from, sizes), sources = copy told_nodes
+  certain.add_all(told_nodes)
   expect certain.people == plain_people(arrows, sources)
   for source in later {
     certain.add(source)

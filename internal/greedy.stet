@@ -9,34 +9,34 @@ import ./sample_sets { Covered, SampleSet, block_size }
 // A node, its size, and how many samples it covers that no earlier pick does.
 pub data Pick { node: Node, size: NodeSize, newly_covered: Int }
 
-// Returns `count` picks, or fewer if the eligible nodes run out. `samples_of[node]` is the samples
+// Returns `count` picks, or fewer if the candidates run out. `samples_of[node]` is the samples
 // that hold the node. A tie goes to the larger node, and then to the lower one.
 pub fn choose(
   samples_of: [SampleSet],
   sample_count: Size,
   sizes: [NodeSize],
-  is_eligible: [Bool],
+  is_candidate: [Bool],
   count: Size,
 ) -> List<Pick> {
-  require is_eligible.size == samples_of.size
+  require is_candidate.size == samples_of.size
   proved require sizes.size == samples_of.size, samples_of.size <= 1 << 32
   proved require every samples in samples_of { samples.ends_by(sample_count.ceil_div(block_size)) }
 
   spec end = sample_count.round_up(block_size)
   claim terminates
   claim every at, pick in result {
-    is_best(pick, samples_of, end, sizes, is_eligible, result[..at])
+    is_best(pick, samples_of, end, sizes, is_candidate, result[..at])
   }
 
-  claim result.size == min(count, is_eligible.count(is_set => is_set))
+  claim result.size == min(count, is_candidate.count(is_set => is_set))
 
   // Nobody who was ruled out is chosen, and nobody is chosen twice.
-  claim every pick in result { pick.node < is_eligible.size and is_eligible[pick.node] }
+  claim every pick in result { pick.node < is_candidate.size and is_candidate[pick.node] }
   claim every j in 0..result.size {
     every i in 0..j { result[i].node != result[j].node }
   }
 
-  var chooser = Chooser.new(samples_of, sample_count, sizes, is_eligible)
+  var chooser = Chooser.new(samples_of, sample_count, sizes, is_candidate)
   for done in 0..count {
     invariant chooser.picks.size == done and chooser.covered.capacity() == end
 
@@ -46,36 +46,36 @@ pub fn choose(
   chooser.picks
 }
 
-// The picks so far, and the eligible nodes that are left.
+// The picks so far, and the candidates that are left.
 pub type Chooser {
   pub readonly samples_of: [SampleSet],
   pub readonly sizes: [NodeSize],
-  pub readonly is_eligible: [Bool],
+  pub readonly is_candidate: [Bool],
   pub readonly covered: Covered,
   pub readonly picks: List<Pick>,
   waiting: Heap<Pick>,
 }
-  claim @is_eligible.size == @samples_of.size and @sizes.size == @samples_of.size
+  claim @is_candidate.size == @samples_of.size and @sizes.size == @samples_of.size
   claim every samples in @samples_of { samples.ends_by(@covered.capacity() / block_size) }
-  claim @picks.size + @waiting.size == @is_eligible.count(is_set => is_set)
+  claim @picks.size + @waiting.size == @is_candidate.count(is_set => is_set)
   claim covers(@covered, @samples_of, @covered.capacity(), @picks)
-  claim is_queue(@waiting.items(), @samples_of, @covered.capacity(), @sizes, @is_eligible, @picks)
+  claim is_queue(@waiting.items(), @samples_of, @covered.capacity(), @sizes, @is_candidate, @picks)
   claim every at, pick in @picks {
-    is_best(pick, @samples_of, @covered.capacity(), @sizes, @is_eligible, @picks[..at])
+    is_best(pick, @samples_of, @covered.capacity(), @sizes, @is_candidate, @picks[..at])
   }
 
 pub fn Chooser.new(
   samples_of: [SampleSet],
   sample_count: Size,
   sizes: [NodeSize],
-  is_eligible: [Bool],
+  is_candidate: [Bool],
 ) -> Chooser {
-  proved require is_eligible.size == samples_of.size, samples_of.size <= 1 << 32
+  proved require is_candidate.size == samples_of.size, samples_of.size <= 1 << 32
   proved require sizes.size == samples_of.size
   proved require every samples in samples_of { samples.ends_by(sample_count.ceil_div(block_size)) }
 
   spec end = sample_count.round_up(block_size)
-  claim identical(result.samples_of, samples_of) and result.is_eligible == is_eligible
+  claim identical(result.samples_of, samples_of) and result.is_candidate == is_candidate
   claim result.sizes == sizes and result.covered.capacity() == end and result.picks.is_empty()
 
   covered = Covered.new(sample_count)
@@ -84,36 +84,36 @@ pub fn Chooser.new(
     invariant is_heap(waiting.items(), is_better)
     invariant every entry in waiting.items() {
       entry.node < node
-        and is_eligible[entry.node]
+        and is_candidate[entry.node]
         and entry.size == sizes[entry.node]
         and entry.newly_covered == gain(entry.node, samples_of, end, [])
     }
 
     invariant every other in 0..node {
-      waiting.items().count(entry => entry.node == other) == Int(is_eligible[other])
+      waiting.items().count(entry => entry.node == other) == Int(is_candidate[other])
     }
 
     proof counts_agree(covered, node, samples_of, end, [])
-    if is_eligible[node] {
+    if is_candidate[node] {
       newly_covered = covered.count_new(samples)
       waiting.push(Pick { node: Node(node), size: sizes[node], newly_covered }, is_better)
     }
   }
 
-  Chooser { samples_of, sizes, is_eligible, covered, picks: [], waiting }
+  Chooser { samples_of, sizes, is_candidate, covered, picks: [], waiting }
 }
 
 // Adds the best node that's left to the picks and returns it, if it covers at least this many new
 // samples.
 pub fn Chooser.pick_next(edit self, at_least: Size) -> Pick? {
   spec end = (old @covered).capacity()
-  claim identical(@samples_of, old @samples_of) and @is_eligible == old @is_eligible
+  claim identical(@samples_of, old @samples_of) and @is_candidate == old @is_candidate
   claim @sizes == old @sizes and @covered.capacity() == end
   claim if at_least == 0 { (result is none) == ((old @waiting).size == 0) }
   claim if result is some(pick) { pick.newly_covered >= at_least }
   claim if result is none {
     every node in 0..@samples_of.size {
-      if is_left(node, @is_eligible, @picks) { gain(node, @samples_of, end, @picks) < at_least }
+      if is_left(node, @is_candidate, @picks) { gain(node, @samples_of, end, @picks) < at_least }
     }
   }
 
@@ -124,7 +124,7 @@ pub fn Chooser.pick_next(edit self, at_least: Size) -> Pick? {
   spec size = @waiting.size
   for corrected in 0..@waiting.size {
     invariant @waiting.size == size
-    invariant is_queue(@waiting.items(), @samples_of, end, @sizes, @is_eligible, @picks)
+    invariant is_queue(@waiting.items(), @samples_of, end, @sizes, @is_candidate, @picks)
     invariant @waiting.items()
         .count(entry => entry.newly_covered != gain(entry.node, @samples_of, end, @picks))
       <= size - corrected
@@ -144,7 +144,7 @@ pub fn Chooser.pick_next(edit self, at_least: Size) -> Pick? {
   if (try @waiting.peek()).newly_covered < at_least { return none }
   best = try @waiting.pop(is_better)
   prove best.newly_covered == gain(best.node, @samples_of, end, @picks)
-  proof first_is_best(best, queue, @samples_of, end, @sizes, @is_eligible, @picks)
+  proof first_is_best(best, queue, @samples_of, end, @sizes, @is_candidate, @picks)
   proof gains_only_fall(@samples_of, end, @picks, best)
   @covered.add_all(@samples_of[best.node])
   @picks.push(best)
@@ -167,13 +167,13 @@ pub spec fn is_best(
   samples_of: [SampleSet],
   end: Int,
   sizes: [NodeSize],
-  is_eligible: [Bool],
+  is_candidate: [Bool],
   earlier: [Pick],
 ) -> Bool {
-  is_left(pick.node, is_eligible, earlier)
+  is_left(pick.node, is_candidate, earlier)
     and pick.newly_covered == gain(pick.node, samples_of, end, earlier)
     and every rival in 0..samples_of.size {
-      if is_left(rival, is_eligible, earlier) {
+      if is_left(rival, is_candidate, earlier) {
         gain(rival, samples_of, end, earlier) < pick.newly_covered
           or (gain(rival, samples_of, end, earlier) == pick.newly_covered
             and wins_tie(pick.node, rival, sizes))
@@ -187,21 +187,21 @@ pub spec fn wins_tie(node: Int, rival: Int, sizes: [NodeSize]) -> Bool {
     and (sizes[node] > sizes[rival] or (sizes[node] == sizes[rival] and node <= rival))
 }
 
-// Whether no eligible node covers a new sample.
+// Whether no candidate covers a new sample.
 pub spec fn is_exhausted(
   samples_of: [SampleSet],
   end: Int,
-  is_eligible: [Bool],
+  is_candidate: [Bool],
   picks: [Pick],
 ) -> Bool {
   every node in 0..samples_of.size {
-    if node < is_eligible.size and is_eligible[node] { gain(node, samples_of, end, picks) == 0 }
+    if node < is_candidate.size and is_candidate[node] { gain(node, samples_of, end, picks) == 0 }
   }
 }
 
-// Whether a node is eligible and hasn't been picked.
-spec fn is_left(node: Int, is_eligible: [Bool], picks: [Pick]) -> Bool {
-  0 <= node < is_eligible.size and is_eligible[node] and every pick in picks { pick.node != node }
+// Whether a node is a candidate and hasn't been picked.
+spec fn is_left(node: Int, is_candidate: [Bool], picks: [Pick]) -> Bool {
+  0 <= node < is_candidate.size and is_candidate[node] and every pick in picks { pick.node != node }
 }
 
 // The number of samples below `end` that hold the node and none of the picks.

@@ -116,16 +116,16 @@ fn batch_start(batch: Size, item_count: SampleCount) -> Size {
   item_count * batch / batch_count
 }
 
-// Draws the samples, and returns those that hold each eligible node. A sample that holds a told
+// Draws the samples, and returns those that hold each candidate. A sample that holds a told
 // node is covered from the start, so it's left out.
-pub fn Samples.gather(self, is_eligible: [Bool], told: [Node]) -> List<SampleSet> {
+pub fn Samples.gather(self, is_candidate: [Bool], told_nodes: [Node]) -> List<SampleSet> {
   proved require @audience.sizes.size == @links_into.size and is_network(@links_into)
-  proved require 1 <= @count <= max_samples, is_eligible.size == @links_into.size
-  proved require every node in told { node < @links_into.size }
+  proved require 1 <= @count <= max_samples, is_candidate.size == @links_into.size
+  proved require every node in told_nodes { node < @links_into.size }
   claim result.size == @links_into.size
   claim every node, samples in result {
     every sample: Int {
-      samples.has(sample) == (is_eligible[node] and @holds_new(sample, node, told))
+      samples.has(sample) == (is_candidate[node] and @holds_new(sample, node, told_nodes))
     }
   }
 
@@ -134,16 +134,16 @@ pub fn Samples.gather(self, is_eligible: [Bool], told: [Node]) -> List<SampleSet
   // With no people there are no targets, so no sample holds any node.
   if @audience.people == 0 { return List.filled(@links_into.size, SampleSet.new()) }
 
-  told_set = NodeSet.of(told, @links_into.size)
+  told_set = NodeSet.of(told_nodes, @links_into.size)
   block_count = @count.ceil_div(block_size)
   batches = parallel.filled_by(batch_count, batch => {
     (start, end) = (batch_start(batch, block_count), batch_start(batch + 1, block_count))
-    @gather_batch(is_eligible, told_set, start, end)
+    @gather_batch(is_candidate, told_set, start, end)
   })
 
   var samples_of = List.filled(@links_into.size, SampleSet.new())
   for batch, blocks in take batches {
-    invariant is_filed(samples_of, self, is_eligible, told, batch_start(batch, block_count))
+    invariant is_filed(samples_of, self, is_candidate, told_nodes, batch_start(batch, block_count))
 
     file(edit samples_of, blocks)
   }
@@ -154,18 +154,18 @@ pub fn Samples.gather(self, is_eligible: [Bool], told: [Node]) -> List<SampleSet
 // Returns the blocks from `start` up to `end` in order, each with the node that it belongs to.
 fn Samples.gather_batch(
   self,
-  is_eligible: [Bool],
-  told: NodeSet,
+  is_candidate: [Bool],
+  told_set: NodeSet,
   start: Size,
   end: Size,
 ) -> List<(Node, Block)> {
   proved require @have_targets(), 1 <= @count <= max_samples
   proved require start <= end <= @count.ceil_div(block_size)
-  proved require is_eligible.size == @links_into.size, told.is_member.size == @links_into.size
-  claim are_blocks_of(result, self, is_eligible, told.nodes, start, end)
+  proved require is_candidate.size == @links_into.size, told_set.is_member.size == @links_into.size
+  claim are_blocks_of(result, self, is_candidate, told_set.nodes, start, end)
 
   // These blocks are most of a plan's memory, so none is kept for a node that can't be chosen.
-  claim every (node, _) in result { node < is_eligible.size and is_eligible[node] }
+  claim every (node, _) in result { node < is_candidate.size and is_candidate[node] }
 
   // Choosing and stopping only use the even streams, and measuring only the odd ones.
   claim before random.stream(_, index) { index % 2 == Int(@purpose == :measuring) }
@@ -174,24 +174,26 @@ fn Samples.gather_batch(
   var marks = Marks.new(@links_into.size)
   for number in start..end {
     // The blocks so far are right, and the marks only ever hold the current one.
-    invariant are_blocks_of(blocks, self, is_eligible, told.nodes, start, number)
+    invariant are_blocks_of(blocks, self, is_candidate, told_set.nodes, start, number)
 
     first = number * block_size
     for bit in 0..min(block_size, @count - first) {
       invariant every node, bits in marks.bits {
         every other in 0..block_size {
           has_bit(bits, other)
-            == (other < bit and is_eligible[node] and @holds_new(first + other, node, told.nodes))
+            == (other < bit
+              and is_candidate[node]
+              and @holds_new(first + other, node, told_set.nodes))
         }
       }
 
       @redraw(edit walker, u32(first + bit))
-      proof found_is_new(walker.found, self, told.nodes, first + bit)
-      if told.has_any(walker.found) { continue }
-      marks.add(walker.found.filter(node => is_eligible[node]), bit)
+      proof found_is_new(walker.found, self, told_set.nodes, first + bit)
+      if told_set.has_any(walker.found) { continue }
+      marks.add(walker.found.filter(node => is_candidate[node]), bit)
     }
 
-    proof one_more_block(blocks, marks, self, is_eligible, told.nodes, start, u32(number))
+    proof one_more_block(blocks, marks, self, is_candidate, told_set.nodes, start, u32(number))
     marks.move_to(edit blocks, u32(number))
   }
 
@@ -320,10 +322,10 @@ pub spec fn Samples.is_covered(self, sample: Int, nodes: [Int]) -> Bool {
 }
 
 // Whether a sample holds the node, and none of those that are told.
-pub spec fn Samples.holds_new(self, sample: Int, node: Int, told: [Int]) -> Bool {
+pub spec fn Samples.holds_new(self, sample: Int, node: Int, told_nodes: [Int]) -> Bool {
   opaque
 
-  @holds(sample, node) and not @is_covered(sample, told)
+  @holds(sample, node) and not @is_covered(sample, told_nodes)
 }
 
 // The number of samples that hold the node and none of the earlier ones.
@@ -337,14 +339,14 @@ pub spec fn Samples.covered(self, nodes: [Int]) -> Int {
 }
 
 // The number of samples that hold any of the nodes, and none of those that are told.
-pub spec fn Samples.added(self, nodes: [Int], told: [Int]) -> Int {
+pub spec fn Samples.added(self, nodes: [Int], told_nodes: [Int]) -> Int {
   range_list(0, @count)
-    .count(sample => @is_covered(sample, nodes) and not @is_covered(sample, told))
+    .count(sample => @is_covered(sample, nodes) and not @is_covered(sample, told_nodes))
 }
 
 // Whether each sample that holds the node also holds one that's told.
-pub spec fn Samples.adds_nobody(self, node: Int, told: [Int]) -> Bool {
+pub spec fn Samples.adds_nobody(self, node: Int, told_nodes: [Int]) -> Bool {
   every sample in 0..@count {
-    if @holds(sample, node) { @is_covered(sample, told) }
+    if @holds(sample, node) { @is_covered(sample, told_nodes) }
   }
 }

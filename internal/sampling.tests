@@ -19,27 +19,27 @@ fn plain_samples(samples: Samples) -> List<List<Node>> {
   List.filled_by(samples.count, sample => samples.nodes_in(u32(sample)))
 }
 
-test "an eligible node gets just the samples with it and no told node, and others none" (
+test "a candidate gets just the samples with it and no told node, and others none" (
   pairs: List<(Few, Few)>,
-  is_eligible: [Bool; 5],
+  is_candidate: [Bool; 5],
   some_told: List<Few>,
   count: FewSamples,
   seed: Int,
 ) {
   links_into = links_of(pairs)
   audience = Audience.of(sizes)
-  told = each(List<Node>(), some_told.map(node => Node(node)))
+  told_nodes = each(List<Node>(), some_told.map(node => Node(node)))
   purpose = each(Purpose.choosing, Purpose.stopping)
   samples = Samples { links_into, audience, seed, purpose, count }
   var expected = List.filled(5, List<u8>())
   for number, sample in plain_samples(samples) {
-    if told.any(node => sample.has(node)) { continue }
+    if told_nodes.any(node => sample.has(node)) { continue }
     for node in sample {
-      if is_eligible[node] { expected[node].push(u8(number)) }
+      if is_candidate[node] { expected[node].push(u8(number)) }
     }
   }
 
-  expect samples.gather(is_eligible, told) == expected.map(numbers => set_of(numbers))
+  expect samples.gather(is_candidate, told_nodes) == expected.map(numbers => set_of(numbers))
 }
 
 test "batches of several blocks lose no samples" {

@@ -75,13 +75,13 @@ pub fn choose_until_enough(
   spec samples_of = (old chooser).samples_of
   spec end = (old chooser).covered.capacity()
   spec sizes = (old chooser).sizes
-  spec is_eligible = (old chooser).is_eligible
+  spec is_candidate = (old chooser).is_candidate
   claim terminates
   claim every at, pick in result {
-    is_best(pick, samples_of, end, sizes, is_eligible, result[..at])
+    is_best(pick, samples_of, end, sizes, is_candidate, result[..at])
   }
 
-  claim result.size <= min(limit, is_eligible.count(is_set => is_set))
+  claim result.size <= min(limit, is_candidate.count(is_set => is_set))
   claim every pick in result { pick.newly_covered > 0 }
 
   // It stops no later than it has to, and no sooner.
@@ -90,13 +90,13 @@ pub fn choose_until_enough(
   claim progress.is_enough() == are_enough(result, at_first, stopping)
   claim progress.is_enough()
     or result.size == limit
-    or is_exhausted(samples_of, end, is_eligible, result)
+    or is_exhausted(samples_of, end, is_candidate, result)
 
   var covered = Covered.new(stopping.sample_count)
   spec stopping_end = stopping.sample_count.round_up(block_size)
   for done in 0..limit {
     invariant chooser.picks.size == done and chooser.covered.capacity() == end
-    invariant identical(chooser.samples_of, samples_of) and chooser.is_eligible == is_eligible
+    invariant identical(chooser.samples_of, samples_of) and chooser.is_candidate == is_candidate
     invariant chooser.sizes == sizes
     invariant every pick in chooser.picks { pick.newly_covered > 0 }
     invariant greedy.covers(covered, stopping.samples_of, stopping_end, chooser.picks)

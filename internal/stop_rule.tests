@@ -1,12 +1,12 @@
 import ./audience { NodeSize }
 import ./cascade { Link }
-import ./greedy { Candidate, plain_picks }
+import ./greedy { Rival, plain_picks }
 import ./set_helpers { set_of }
 
-// Each candidate comes with its stopping samples. There are no links, so the people who are
+// Each rival comes with its stopping samples. There are no links, so the people who are
 // certain to hear are the picks' own.
 fn picks_until(
-  rivals: [(Candidate, List<u8>)],
+  rivals: [(Rival, List<u8>)],
   limit: Size,
   needed: Int,
   goal: Int = Int.max_value(),
@@ -14,18 +14,18 @@ fn picks_until(
   choosing_sets = rivals.map(rival => set_of(rival.0.samples))
   stopping_sets = rivals.map(rival => set_of(rival.1))
   sizes = rivals.map(rival => NodeSize(rival.0.size))
-  is_eligible = rivals.map(rival => rival.0.is_eligible)
+  is_candidate = rivals.map(rival => rival.0.is_candidate)
   links_into = List.filled(sizes.size, List<Link>())
   sure_links_from = List.filled(sizes.size, List<Node>())
   var progress = Progress.new(goal, Certain.new(links_into, sure_links_from, sizes), needed)
-  chooser = Chooser.new(choosing_sets, 256, sizes, is_eligible)
+  chooser = Chooser.new(choosing_sets, 256, sizes, is_candidate)
   stopping = StoppingSets { samples_of: stopping_sets, sample_count: 256 }
   picks = choose_until_enough(chooser, edit progress, stopping, limit)
   (picks, progress.is_enough())
 }
 
 test "the picks are the fewest of the plain version's that cover enough stopping samples" (
-  rivals: List<(Candidate, List<u8>)>,
+  rivals: List<(Rival, List<u8>)>,
   limit: u8,
   needed: i8,
 ) {
@@ -40,10 +40,10 @@ test "the picks are the fewest of the plain version's that cover enough stopping
 }
 
 test "the picks stop once enough people are certain, whatever the stopping samples say" {
-  rivals: List<(Candidate, List<u8>)> = [
-    (Candidate { samples: [1, 2], size: 2 }, []),
-    (Candidate { samples: [3], size: 1 }, []),
-    (Candidate { samples: [1], size: 2 }, [7]),
+  rivals: List<(Rival, List<u8>)> = [
+    (Rival { samples: [1, 2], size: 2 }, []),
+    (Rival { samples: [3], size: 1 }, []),
+    (Rival { samples: [1], size: 2 }, [7]),
   ]
 
   for (goal, count, is_enough) in [(0, 0, true), (2, 1, true), (3, 2, true), (4, 2, false)] {
@@ -53,10 +53,10 @@ test "the picks stop once enough people are certain, whatever the stopping sampl
 }
 
 test "a stopping sample counts once, and never for a pick that covers no new choosing sample" {
-  rivals: List<(Candidate, List<u8>)> = [
-    (Candidate { samples: [1, 2] }, [7]),
-    (Candidate { samples: [3] }, [7, 8]),
-    (Candidate { samples: [1] }, [9, 10, 11]),
+  rivals: List<(Rival, List<u8>)> = [
+    (Rival { samples: [1, 2] }, [7]),
+    (Rival { samples: [3] }, [7, 8]),
+    (Rival { samples: [1] }, [9, 10, 11]),
   ]
 
   first = Pick { node: 0, size: 1, newly_covered: 2 }

@@ -14,7 +14,7 @@ spec fn is_queue(
   samples_of: [SampleSet],
   end: Int,
   sizes: [NodeSize],
-  is_eligible: [Bool],
+  is_candidate: [Bool],
   picks: [Pick],
 ) -> Bool {
   sizes.size == samples_of.size
@@ -25,7 +25,7 @@ spec fn is_queue(
         and entry.newly_covered >= gain(entry.node, samples_of, end, picks)
     })
     and every node in 0..samples_of.size {
-      entries.count(entry => entry.node == node) == Int(is_left(node, is_eligible, picks))
+      entries.count(entry => entry.node == node) == Int(is_left(node, is_candidate, picks))
     }
 }
 
@@ -54,12 +54,12 @@ proof fn first_is_best(
   samples_of: [SampleSet],
   end: Int,
   sizes: [NodeSize],
-  is_eligible: [Bool],
+  is_candidate: [Bool],
   picks: [Pick],
 ) {
-  require is_queue(entries, samples_of, end, sizes, is_eligible, picks), entries.has(first)
+  require is_queue(entries, samples_of, end, sizes, is_candidate, picks), entries.has(first)
   require every entry in entries { not is_better(entry, first) }
   require first.newly_covered == gain(first.node, samples_of, end, picks)
 
-  claim is_best(first, samples_of, end, sizes, is_eligible, picks)
+  claim is_best(first, samples_of, end, sizes, is_candidate, picks)
 }

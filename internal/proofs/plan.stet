@@ -9,12 +9,12 @@ spec fn is_best_pick(
   pick: Pick,
   earlier: [Int],
   sizes: [NodeSize],
-  is_eligible: [Bool],
+  is_candidate: [Bool],
   drawn: Samples,
 ) -> Bool {
   pick.newly_covered == drawn.newly_covered(pick.node, earlier)
-    and every rival in 0..is_eligible.size {
-      if is_eligible[rival] and not earlier.has(rival) {
+    and every rival in 0..is_candidate.size {
+      if is_candidate[rival] and not earlier.has(rival) {
         drawn.newly_covered(rival, earlier) < pick.newly_covered
           or (drawn.newly_covered(rival, earlier) == pick.newly_covered
             and greedy.wins_tie(pick.node, rival, sizes))
@@ -22,9 +22,9 @@ spec fn is_best_pick(
     }
 }
 
-spec fn is_set_of(node: Int, samples_of: [SampleSet], told: [Int], drawn: Samples) -> Bool {
+spec fn is_set_of(node: Int, samples_of: [SampleSet], told_nodes: [Int], drawn: Samples) -> Bool {
   0 <= node < samples_of.size and every sample: Int {
-    samples_of[node].has(sample) == drawn.holds_new(sample, node, told)
+    samples_of[node].has(sample) == drawn.holds_new(sample, node, told_nodes)
   }
 }
 
@@ -32,18 +32,18 @@ proof fn gains_agree(
   node: Int,
   picks: [Pick],
   samples_of: [SampleSet],
-  told: [Int],
+  told_nodes: [Int],
   drawn: Samples,
 ) {
-  require is_set_of(node, samples_of, told, drawn), 0 <= drawn.count <= sampling.max_samples
-  require every pick in picks { is_set_of(pick.node, samples_of, told, drawn) }
+  require is_set_of(node, samples_of, told_nodes, drawn), 0 <= drawn.count <= sampling.max_samples
+  require every pick in picks { is_set_of(pick.node, samples_of, told_nodes, drawn) }
 
   spec end = drawn.count.round_up(block_size)
-  spec earlier = told + picked(picks)
+  spec earlier = told_nodes + picked(picks)
   claim greedy.gain(node, samples_of, end, picks) == drawn.newly_covered(node, earlier)
 
   prove every sample in 0..end {
-    (drawn.is_covered(sample, told) or greedy.is_covered(sample, samples_of, picks))
+    (drawn.is_covered(sample, told_nodes) or greedy.is_covered(sample, samples_of, picks))
       == drawn.is_covered(sample, earlier)
   }
 
@@ -61,13 +61,13 @@ proof fn picks_are_best(
   picks: [Pick],
   samples_of: [SampleSet],
   sizes: [NodeSize],
-  is_eligible: [Bool],
-  told: [Int],
+  is_candidate: [Bool],
+  told_nodes: [Int],
   drawn: Samples,
 ) {
-  require is_eligible.size == samples_of.size, 0 <= drawn.count <= sampling.max_samples
-  require every node, is_set in is_eligible {
-    if is_set { is_set_of(node, samples_of, told, drawn) }
+  require is_candidate.size == samples_of.size, 0 <= drawn.count <= sampling.max_samples
+  require every node, is_set in is_candidate {
+    if is_set { is_set_of(node, samples_of, told_nodes, drawn) }
   }
 
   require every at, pick in picks {
@@ -76,21 +76,23 @@ proof fn picks_are_best(
       samples_of,
       drawn.count.round_up(block_size),
       sizes,
-      is_eligible,
+      is_candidate,
       picks[..at],
     )
   }
 
   claim every at, pick in picks {
-    is_best_pick(pick, told + picked(picks)[..at], sizes, is_eligible, drawn)
+    is_best_pick(pick, told_nodes + picked(picks)[..at], sizes, is_candidate, drawn)
   } by {
     prove every node in 0..samples_of.size {
-      if is_eligible[node] {
+      if is_candidate[node] {
         greedy.gain(node, samples_of, drawn.count.round_up(block_size), picks[..at])
-          == drawn.newly_covered(node, told + picked(picks[..at]))
+          == drawn.newly_covered(node, told_nodes + picked(picks[..at]))
       }
     } by {
-      if is_eligible[node] { gains_agree(node, picks[..at], samples_of, told, drawn) }
+      if is_candidate[node] {
+        gains_agree(node, picks[..at], samples_of, told_nodes, drawn)
+      }
     }
   }
 }
@@ -99,12 +101,12 @@ proof fn picks_are_best(
 spec fn are_in_turn(
   network: Network,
   starters: [Starter],
-  told: [Int],
+  told_nodes: [Int],
   eligible: [Text]?,
   options: Options,
 ) -> Bool {
   every at, starter in starters {
-    is_next(network, starter, told + network.nodes_of(starters)[..at], eligible, options)
+    is_next(network, starter, told_nodes + network.nodes_of(starters)[..at], eligible, options)
   }
 }
 
@@ -157,20 +159,23 @@ proof fn picks_are_in_turn(
   }
 }
 
-proof fn parts_add_up(drawn: Samples, starters: [Int], told: [Int]) {
+proof fn parts_add_up(drawn: Samples, starters: [Int], told_nodes: [Int]) {
   require drawn.count >= 0
 
-  claim drawn.covered(told + starters) == drawn.covered(told) + drawn.added(starters, told)
-  claim drawn.covered(told) >= 0 and drawn.added(starters, told) >= 0
-  claim drawn.covered(told + starters) <= drawn.count
-  claim if told.is_empty() { drawn.covered(told) == 0 }
-  claim if every node in starters { told.has(node) } { drawn.added(starters, told) == 0 }
+  claim drawn.covered(told_nodes + starters)
+    == drawn.covered(told_nodes) + drawn.added(starters, told_nodes)
+  claim drawn.covered(told_nodes) >= 0 and drawn.added(starters, told_nodes) >= 0
+  claim drawn.covered(told_nodes + starters) <= drawn.count
+  claim if told_nodes.is_empty() { drawn.covered(told_nodes) == 0 }
+  claim if every node in starters { told_nodes.has(node) } {
+    drawn.added(starters, told_nodes) == 0
+  }
 
   // A covered sample counts for the told nodes or for the starters, and never for both.
   prove every sample in 0..drawn.count {
-    Int(drawn.is_covered(sample, told + starters))
-      == Int(drawn.is_covered(sample, told))
-        + Int(drawn.is_covered(sample, starters) and not drawn.is_covered(sample, told))
+    Int(drawn.is_covered(sample, told_nodes + starters))
+      == Int(drawn.is_covered(sample, told_nodes))
+        + Int(drawn.is_covered(sample, starters) and not drawn.is_covered(sample, told_nodes))
   }
 }
 
@@ -178,19 +183,19 @@ proof fn no_credit(
   network: Network,
   gain: F64,
   node: Int,
-  told: [Int],
+  told_nodes: [Int],
   earlier: [Int],
   options: Options,
 ) {
-  require options.are_valid() and network.is_gain(gain, node, told + earlier, options)
+  require options.are_valid() and network.is_gain(gain, node, told_nodes + earlier, options)
 
   spec drawn = network.drawn(:measuring, options)
-  claim if drawn.adds_nobody(node, told) { gain == 0.0 } by {
+  claim if drawn.adds_nobody(node, told_nodes) { gain == 0.0 } by {
     prove every sample in 0..drawn.count {
-      not (drawn.holds(sample, node) and not drawn.is_covered(sample, told + earlier))
+      not (drawn.holds(sample, node) and not drawn.is_covered(sample, told_nodes + earlier))
     }
 
-    prove drawn.newly_covered(node, told + earlier) == 0
+    prove drawn.newly_covered(node, told_nodes + earlier) == 0
     prove 0 <= network.sizes.sum() <= 1 << 62
     prove F64(0) / F64(options.measuring_samples) == 0.0
   }

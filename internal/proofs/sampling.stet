@@ -2,42 +2,43 @@
 
 part of sampling
 
-// Whether each eligible node has just its samples from the blocks before `end`, and no other has
-// any.
+// Whether each candidate has just its samples from the blocks before `end`, and no other has any.
 spec fn is_filed(
   samples_of: [SampleSet],
   drawn: Samples,
-  is_eligible: [Bool],
-  told: [Int],
+  is_candidate: [Bool],
+  told_nodes: [Int],
   end: Int,
 ) -> Bool {
-  samples_of.size == is_eligible.size and every node, samples in samples_of {
+  samples_of.size == is_candidate.size and every node, samples in samples_of {
     samples.ends_by(end) and every sample: Int {
       samples.has(sample)
-        == (sample < block_size * end and is_eligible[node] and drawn.holds_new(sample, node, told))
+        == (sample < block_size * end
+          and is_candidate[node]
+          and drawn.holds_new(sample, node, told_nodes))
     }
   }
 }
 
-// Whether these are just the eligible nodes' blocks from `start` up to `end`.
+// Whether these are just the candidates' blocks from `start` up to `end`.
 spec fn are_blocks_of(
   blocks: [(Node, Block)],
   drawn: Samples,
-  is_eligible: [Bool],
-  told: [Int],
+  is_candidate: [Bool],
+  told_nodes: [Int],
   start: Int,
   end: Int,
 ) -> Bool {
   is_in_order(blocks)
     and (every (node, block) in blocks {
-      node < is_eligible.size and is_eligible[node] and start <= block.number < end
+      node < is_candidate.size and is_candidate[node] and start <= block.number < end
     })
-    and every node in 0..is_eligible.size {
+    and every node in 0..is_candidate.size {
       every sample: Int {
         lists(blocks, node, sample)
           == (block_size * start <= sample < block_size * end
-            and is_eligible[node]
-            and drawn.holds_new(sample, node, told))
+            and is_candidate[node]
+            and drawn.holds_new(sample, node, told_nodes))
       }
     }
 }
@@ -57,13 +58,14 @@ proof fn found_is_held(found: [Node], drawn: Samples, sample: Int) {
   }
 }
 
-proof fn found_is_new(found: [Node], drawn: Samples, told: [Int], sample: Int) {
+proof fn found_is_new(found: [Node], drawn: Samples, told_nodes: [Int], sample: Int) {
   require drawn.have_targets(), 0 <= sample < min(drawn.count, max_samples)
   require found == drawn.nodes_in(u32(sample))
 
-  spec is_dropped = any node in found { told.has(node) }
+  spec is_dropped = any node in found { told_nodes.has(node) }
   claim every node in 0..drawn.links_into.size {
-    drawn.holds_new(sample, node, told) == (not is_dropped and any other in found { other == node })
+    drawn.holds_new(sample, node, told_nodes)
+      == (not is_dropped and any other in found { other == node })
   }
 
   found_is_held(found, drawn, sample)
@@ -73,22 +75,23 @@ proof fn one_more_block(
   blocks: [(Node, Block)],
   marks: Marks,
   drawn: Samples,
-  is_eligible: [Bool],
-  told: [Int],
+  is_candidate: [Bool],
+  told_nodes: [Int],
   start: Int,
   number: u32,
 ) {
-  require 0 <= start <= number, are_blocks_of(blocks, drawn, is_eligible, told, start, number)
-  require marks.bits.size == is_eligible.size
+  require 0 <= start <= number,
+    are_blocks_of(blocks, drawn, is_candidate, told_nodes, start, number)
+  require marks.bits.size == is_candidate.size
   require every node, bits in marks.bits {
     every bit in 0..block_size {
       has_bit(bits, bit)
-        == (is_eligible[node] and drawn.holds_new(block_size * number + bit, node, told))
+        == (is_candidate[node] and drawn.holds_new(block_size * number + bit, node, told_nodes))
     }
   }
 
   spec added = marks.seen.map(node => (node, Block { number, bits: marks.bits[node] }))
-  claim are_blocks_of(blocks + added, drawn, is_eligible, told, start, number + 1)
+  claim are_blocks_of(blocks + added, drawn, is_candidate, told_nodes, start, number + 1)
 }
 
 // Whether each node has its first place in the list, or else the place after them all.
