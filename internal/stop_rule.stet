@@ -55,7 +55,7 @@ pub fn hits_for(goal: Int, people: Int, samples: SampleCount, confidence: F64) -
 
 // The stopping samples that hold each node and no told node. They have no say in the order of the
 // picks.
-pub data StoppingSets { samples_of: [SampleSet], sample_count: SampleCount }
+pub data StoppingSets { samples_of: List<SampleSet>, sample_count: SampleCount }
 
 // Adds a new chooser's picks to the progress until it's enough, and returns them. It also stops at
 // the limit, or when no node that's left covers a new choosing sample.

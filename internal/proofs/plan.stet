@@ -5,6 +5,50 @@ part of wordofmouth
 
 import ../sample_sets { SampleSet, block_size }
 
+// Whether a request has good options, and is about this network's nodes.
+spec fn Network.fits(self, request: Request) -> Bool {
+  request.options.are_valid()
+    and request.is_candidate.size == @numbers.size
+    and every node in request.told_nodes { node < @numbers.size }
+}
+
+spec fn Network.is_request_for(self, request: Request, told: [Text], eligible: [Text]?) -> Bool {
+  @fits(request)
+    and @nodes_named(told) == request.told_nodes.map(node => Int(node))
+    and request.is_candidate
+      == @names().map(name => is_allowed(name, eligible) and not told.has(name))
+}
+
+// Whether the starters are the picks by name, each with its gain.
+spec fn Network.are_starters_for(
+  self,
+  starters: [Starter],
+  picks: [Pick],
+  request: Request,
+) -> Bool {
+  starters.size == picks.size
+    and @nodes_of(starters) == picked(picks)
+    and every at, starter in starters {
+      earlier = request.told_nodes + picked(picks)[..at]
+      picks[at].node < @numbers.size
+        and starter.name == @numbers.key_at(picks[at].node)
+        and starter.newly_covered == picks[at].newly_covered
+        and @is_gain(starter.gain, picks[at].node, earlier, request.options)
+    }
+}
+
+// Whether each pick is the right one to follow the told nodes and the picks before it.
+spec fn Network.are_best_picks(self, picks: [Pick], request: Request) -> Bool {
+  drawn = @drawn(:choosing, request.options)
+  every at, pick in picks {
+    earlier = request.told_nodes + picked(picks)[..at]
+    pick.node < request.is_candidate.size
+      and request.is_candidate[pick.node]
+      and not picked(picks)[..at].has(pick.node)
+      and is_best_pick(pick, earlier, @sizes, request.is_candidate, drawn)
+  }
+}
+
 spec fn is_best_pick(
   pick: Pick,
   earlier: [Int],
