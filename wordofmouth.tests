@@ -1,5 +1,14 @@
-import random
 import tasks
+import ./tests/generated {
+  Few, FewLinks, FewNodes, FewSamples, FiveSizes, SmallGoal, SmallLimit, Tenths, arrows_of,
+  names_of, sizes_of,
+}
+import ./tests/helpers {
+  Arrow, all_zero, beside_a_city, empty_town, is_about, names_in, network_of, outcome, quick,
+  ring_and_hermit, school_town, sized_tangle, sum_of_gains, sure_network, tangle, ten_billion,
+  unlinked, zero,
+}
+import ./tests/plain { people_in, plain_goal_plan, plain_round, true_reach }
 
 test "each node is added once, in the order that it's first named" {
   var network = Network.new()
@@ -55,58 +64,6 @@ test "an unknown name's size can't be set or read, and no node is added" {
   expect network.names() == ["choir"] and network.size_of("choir") == 1
 }
 
-data Arrow { from: Text, to: Text, chance: F64 }
-
-// The nodes that have sizes come first, in their order.
-fn network_of(arrows: [Arrow], sizes: Map<Text, Int> = Map()) -> Network {
-  var network = Network.new()
-  for name, size in sizes {
-    network.add_node(name)
-    network.set_size(name, size)
-  }
-
-  for arrow in arrows { network.add_link(arrow.from, arrow.to, arrow.chance) }
-  network
-}
-
-// The plain version goes through every way that the links could turn out, and spreads the news
-// forward. A node that isn't in `sizes` has size 1.
-fn true_reach(arrows: [Arrow], starters: [Text], sizes: Map<Text, Int> = Map()) -> F64 {
-  var reach = 0.0
-  for outcome in 0..(1 << arrows.size) {
-    var weight = 1.0, open = List<Arrow>()
-    for at, arrow in arrows {
-      is_open = ((outcome >> at) & 1) == 1
-      weight *= if is_open { arrow.chance } else { 1.0 - arrow.chance }
-      if is_open { open.push(arrow) }
-    }
-
-    var told = Set.of(starters)
-    for _ in open {
-      for arrow in open {
-        if told.has(arrow.from) { told.add(arrow.to) }
-      }
-    }
-
-    reach += weight * F64(told.keys().sum(name => sizes.get(name) else 1))
-  }
-
-  reach
-}
-
-// This has two paths from a to d, a cycle, a repeated link and a self-link.
-const tangle: List<Arrow> = [
-  Arrow { from: "a", to: "b", chance: 0.7 },
-  Arrow { from: "a", to: "c", chance: 0.4 },
-  Arrow { from: "b", to: "d", chance: 0.5 },
-  Arrow { from: "c", to: "d", chance: 0.9 },
-  Arrow { from: "d", to: "a", chance: 0.2 },
-  Arrow { from: "d", to: "e", chance: 0.3 },
-  Arrow { from: "d", to: "e", chance: 0.3 },
-  Arrow { from: "e", to: "e", chance: 0.8 },
-  Arrow { from: "f", to: "c", chance: 0.1 },
-]
-
 test "the estimate agrees with the true reach" {
   starters: List<Text> = each("a", "d", "e", "f", "b f", "c e c").words().map(word => Text(word))
   reach = network_of(tangle).estimate_reach(starters, Options { confidence: 0.999 })
@@ -139,7 +96,7 @@ test "news only follows a link's direction, and never an impossible link" {
 
 test "telling nobody reaches nobody" {
   network = each(Network.new(), network_of(tangle))
-  expect network.estimate_reach([]) == Reach { estimate: 0.0, low: 0.0, high: 0.0 }
+  expect network.estimate_reach([]) == zero
 }
 
 test "an estimate is refused for an unknown name or a bad option" {
@@ -155,24 +112,10 @@ test "an estimate is refused for an unknown name or a bad option" {
   }
 }
 
-fn names_in(plan: Plan) -> List<Text> { plan.starters.map(starter => starter.name) }
-
-// Each pair is a node and the nodes that it's sure to tell.
-fn sure_network(tellers: [(Str, Str)]) -> Network {
-  var network = Network.new()
-  for (from, listeners) in tellers {
-    for to in listeners.words() { network.add_link(from, to, 1.0) }
-  }
-
-  network
-}
-
-const quick = Options { choosing_samples: 5000, measuring_samples: 5000 }
-
 test "the second starter is the one with new listeners, and not the second loudest" {
   network = sure_network([("echo", "1 2 3 4"), ("small", "7 8"), ("loud", "1 2 3 4 5 6")])
   plan = network.choose_starters(2)
-  expect names_in(plan) == ["loud", "small"]
+  expect names_in(plan.starters) == ["loud", "small"]
   expect (plan.starters[0].gain - 7.0).abs() < 0.1 and (plan.starters[1].gain - 3.0).abs() < 0.1
   expect plan.reach.low <= 10.0 <= plan.reach.high
 }
@@ -202,7 +145,7 @@ test "ties of one size go to the node that was added first, even when there's no
 test "a node that isn't eligible is never chosen, but still passes the news on" {
   network = sure_network([("mayor", "clerk"), ("clerk", "radio"), ("radio", "1 2"), ("shop", "3")])
   plan = network.choose_starters(1, eligible: ["shop", "clerk"], options: quick)
-  expect names_in(plan) == ["clerk"] and plan.reach.low <= 4.0 <= plan.reach.high
+  expect names_in(plan.starters) == ["clerk"] and plan.reach.low <= 4.0 <= plan.reach.high
 }
 
 test "choosing among a few groups needs little memory, however many people hear the news" {
@@ -216,14 +159,13 @@ test "choosing among a few groups needs little memory, however many people hear 
     () => network.choose_starters(2, ["choir", "scouts"], options),
   )
 
-  expect names_in(plan) == ["scouts", "choir"]
+  expect names_in(plan.starters) == ["scouts", "choir"]
 }
 
 test "a starter's luck in the choosing samples doesn't flatter its reach" {
   // Ten nodes with no links reach just themselves. On the 30 samples that chose them, they would
   // seem to reach over 300.
-  var network = Network.new()
-  for n in 0..1000 { network.add_node("{n}") }
+  network = unlinked(1000)
   var total = 0.0
   for seed in 0..100 {
     options = Options { choosing_samples: 30, measuring_samples: 30, seed }
@@ -235,22 +177,17 @@ test "a starter's luck in the choosing samples doesn't flatter its reach" {
   expect 4.0 < total / 100.0 < 16.0
 }
 
-// Allows for the luck of 100,000 samples among this many people: over six standard errors.
-fn is_about(found: F64, expected: F64, people: F64) -> Bool {
-  (found - expected).abs() <= 0.02 * (expected * (people - expected)).sqrt()
-}
-
 test "a large group that tells nobody beats a few small ones" {
   arrows = [Arrow { from: "A", to: "B", chance: 1.0 }, Arrow { from: "A", to: "C", chance: 1.0 }]
-  network = network_of(arrows, Map.of_pairs([("A", 10), ("B", 10), ("C", 10), ("D", 100)]))
+  network = network_of(arrows, [("A", 10), ("B", 10), ("C", 10), ("D", 100)])
   plan = network.choose_starters(2)
-  expect names_in(plan) == ["D", "A"] and plan.reach.estimate == 130.0
+  expect names_in(plan.starters) == ["D", "A"] and plan.reach.estimate == 130.0
   expect is_about(plan.starters[0].gain, 100.0, 130.0)
   expect is_about(plan.starters[1].gain, 30.0, 130.0)
 
   var unsized = network_of(arrows)
   unsized.add_node("D")
-  expect names_in(unsized.choose_starters(2))[0] == "A"
+  expect names_in(unsized.choose_starters(2).starters)[0] == "A"
 }
 
 test "a node of size 0 passes the news on, and can be a starter" {
@@ -259,29 +196,19 @@ test "a node of size 0 passes the news on, and can be a starter" {
     Arrow { from: "Paper", to: "Parents", chance: 0.8 },
   ]
 
-  sizes: Map<Text, Int> = Map.of_pairs([("Paper", 0), ("Seniors", 200), ("Parents", 300)])
+  sizes: List<(Text, Int)> = [("Paper", 0), ("Seniors", 200), ("Parents", 300)]
   plan = network_of(arrows, sizes).choose_starters(3)
-  expect names_in(plan) == ["Paper", "Parents", "Seniors"]
+  expect names_in(plan.starters) == ["Paper", "Parents", "Seniors"]
   for at, gain in [400.0, 60.0, 40.0] { expect is_about(plan.starters[at].gain, gain, 500.0) }
 }
 
 test "a node of size 0 is never a target" {
-  network = network_of([], Map.of_pairs([("a", 0), ("b", 0), ("one", 1), ("c", 0)]))
+  network = network_of([], [("a", 0), ("b", 0), ("one", 1), ("c", 0)])
   expect network.estimate_reach(["a", "b", "c"], quick).estimate == 0.0
   expect network.choose_starters(2, options: quick).starters == [
     Starter { name: "one", gain: 1.0, newly_covered: 5000 },
     Starter { name: "a", gain: 0.0, newly_covered: 0 },
   ]
-}
-
-const zero = Reach { estimate: 0.0, low: 0.0, high: 0.0 }
-
-fn empty_town() -> Network {
-  network_of([Arrow { from: "Z", to: "X", chance: 1.0 }], Map.of_pairs([
-    ("X", 0),
-    ("Y", 0),
-    ("Z", 0),
-  ]))
 }
 
 test "with no people, every figure is 0, and the starters are the earliest that are eligible" {
@@ -294,17 +221,8 @@ test "with no people, every figure is 0, and the starters are the earliest that 
   expect plan.reach == zero and empty_town().estimate_reach(["Z"]) == zero
 }
 
-fn ten_billion() -> Network {
-  network_of([], Map.of(List.filled_by(10, n => n), n => ("{n}", 1_000_000_000)))
-}
-
 test "there can be more people than 32 bits can count" {
   expect is_about(ten_billion().estimate_reach(["{each(0..10)}"]).estimate, 1e9, 1e10)
-}
-
-fn school_town() -> Network {
-  sizes: Map<Text, Int> = Map.of_pairs([("School", 400), ("Scouts", 50), ("Choir", 30)])
-  network_of([Arrow { from: "School", to: "Scouts", chance: 0.8 }], sizes)
 }
 
 test "my own starter only adds the people whom the told nodes would miss" {
@@ -329,9 +247,8 @@ test "with nobody told, the starters add all that they reach" {
 }
 
 test "a round's figures are all 0 with no people, or with no nodes named" {
-  nothing = RoundReach { told: zero, added: zero, total: zero }
-  expect empty_town().estimate_round(["Z"], told: ["X"]) == nothing
-  expect each(Network.new(), school_town()).estimate_round([], told: []) == nothing
+  expect empty_town().estimate_round(["Z"], told: ["X"]) == all_zero
+  expect each(Network.new(), school_town()).estimate_round([], told: []) == all_zero
 }
 
 test "the last of ten billion people can be added" {
@@ -346,17 +263,15 @@ test "an estimate is refused if a told name is unknown, even with no starters or
   expect empty_town().estimate_round([], told: ["X", "W"]) fails :unknown_node("W")
 }
 
-fn names_in_round(plan: RoundPlan) -> List<Text> { plan.starters.map(starter => starter.name) }
-
 test "a second round goes to the people whom the first would miss" {
   one = school_town().choose_round(1, told: ["School"])
-  expect names_in_round(one) == ["Choir"]
+  expect names_in(one.starters) == ["Choir"]
   expect is_about(one.reach.told.estimate, 440.0, 480.0)
   expect is_about(one.reach.added.estimate, 30.0, 480.0)
   expect is_about(one.reach.total.estimate, 470.0, 480.0)
 
   two = school_town().choose_round(2, told: ["School"])
-  expect names_in_round(two) == ["Choir", "Scouts"] and two.reach.total.estimate == 480.0
+  expect names_in(two.starters) == ["Choir", "Scouts"] and two.reach.total.estimate == 480.0
   expect is_about(two.starters[0].gain, 30.0, 480.0) and is_about(two.starters[1].gain, 10.0, 480.0)
   expect school_town().choose_round(3, told: ["School"]) fails :too_few_eligible(2)
 }
@@ -365,7 +280,7 @@ test "a told node isn't eligible even if it's listed, and counts once" {
   told: List<Text> = ["School", "School"]
   eligible: List<Text> = ["School", "Scouts"]
   plan = school_town().choose_round(1, told, eligible)
-  expect names_in_round(plan) == ["Scouts"] and is_about(plan.starters[0].gain, 10.0, 480.0)
+  expect names_in(plan.starters) == ["Scouts"] and is_about(plan.starters[0].gain, 10.0, 480.0)
   expect school_town().choose_round(2, told, eligible) fails :too_few_eligible(1)
   expect school_town().choose_round(each(0, 1), told: ["Shcool"]) fails :unknown_node("Shcool")
 }
@@ -388,7 +303,7 @@ test "with no people, a round's starters are the earliest that aren't told" {
       Starter { name: "Y", gain: 0.0, newly_covered: 0 },
       Starter { name: "Z", gain: 0.0, newly_covered: 0 },
     ],
-    reach: RoundReach { told: zero, added: zero, total: zero },
+    reach: all_zero,
   }
 }
 
@@ -398,30 +313,16 @@ test "a round with no starters still says what the told nodes reach, even if tha
   expect plan.reach.told.estimate == 480.0 and plan.reach.total == plan.reach.told
 }
 
-fn beside_a_city(city: Int) -> Network {
-  network_of([], Map.of_pairs([
-    ("Newspaper", 0),
-    ("City", city),
-    ("Chess club", 6),
-    ("Choir", 30),
-    ("Scouts", 50),
-  ]))
-}
-
 test "a group that's too small to be in any sample still beats a node that reaches nobody" {
   plan = beside_a_city(1_000_000).choose_round(3, told: ["City"])
-  expect names_in_round(plan) == ["Scouts", "Choir", "Chess club"]
+  expect names_in(plan.starters) == ["Scouts", "Choir", "Chess club"]
 }
 
 test "a tie goes to the larger node, and between equal sizes to the one that was added first" {
   var network = sure_network([("A", "B C D")])
-  expect names_in(network.choose_starters(4)) == ["A", "B", "C", "D"]
+  expect names_in(network.choose_starters(4).starters) == ["A", "B", "C", "D"]
   for (name, size) in [("A", 5), ("B", 2), ("C", 9), ("D", 9)] { network.set_size(name, size) }
-  expect names_in(network.choose_starters(4)) == ["A", "C", "D", "B"]
-}
-
-fn outcome(plan: GoalPlan) -> (Text, Bool) {
-  (plan.starters.map(starter => starter.name).join(" "), plan.is_met)
+  expect names_in(network.choose_starters(4).starters) == ["A", "C", "D", "B"]
 }
 
 test "a plan stops as soon as it comes to its goal" {
@@ -475,11 +376,8 @@ test "a plan for a goal has no starter that covers nothing new" {
 }
 
 test "a goal of 0 is met with no starters, even in an empty network" {
-  expect each(Network.new(), empty_town(), school_town()).choose_for_goal(0, limit: 5) == GoalPlan {
-    starters: [],
-    reach: RoundReach { told: zero, added: zero, total: zero },
-    is_met: true,
-  }
+  expect each(Network.new(), empty_town(), school_town()).choose_for_goal(0, limit: 5)
+    == GoalPlan { starters: [], reach: all_zero, is_met: true }
 }
 
 test "a goal that's certain needs no more visits, and is met" {
@@ -490,21 +388,13 @@ test "a goal that's certain needs no more visits, and is met" {
 }
 
 test "links of chance 1 make people certain, and each node counts once" {
-  var network = sure_network([("A", "B"), ("B", "C"), ("C", "A")])
-  network.add_node("D")
+  network = ring_and_hermit()
   for seed in 0..200 {
     options = Options { choosing_samples: 100, measuring_samples: 100, seed }
     expect outcome(network.choose_for_goal(3, limit: 4, options: options)) == ("A", true)
     expect outcome(network.choose_for_goal(4, limit: 4, options: options)) == ("A D", true)
     expect outcome(network.choose_for_goal(4, 4, told: ["A", "B"], options: options)) == ("D", true)
   }
-}
-
-// Any n of these nodes reach exactly n people.
-fn unlinked(count: Size) -> Network {
-  var network = Network.new()
-  for n in 0..count { network.add_node("{n}") }
-  network
 }
 
 test "among a million, a plan doesn't give up with visits to spare" {
@@ -556,7 +446,7 @@ test "a bad goal, limit, name or option is refused, even if no starter is needed
 }
 
 test "a chance just below 1 makes nobody certain, though no sample can tell it from 1" {
-  sizes: Map<Text, Int> = Map.of_pairs([("A", 5), ("B", 10)])
+  sizes: List<(Text, Int)> = [("A", 5), ("B", 10)]
   nearly = network_of([Arrow { from: "A", to: "B", chance: 0.9999999999999999 }], sizes)
   plan = nearly.choose_for_goal(15, limit: 2)
   expect outcome(plan) == ("A", false) and plan.reach.total.estimate == 15.0
@@ -572,8 +462,7 @@ test "certainty passes through an empty node and a repeated link, and goes by th
     Arrow { from: "Paper", to: "Seniors", chance: 1.0 },
   ]
 
-  var network =
-    network_of(arrows, Map.of_pairs([("Mayor", 1), ("Paper", 0), ("Seniors", 200), ("Choir", 30)]))
+  var network = network_of(arrows, [("Mayor", 1), ("Paper", 0), ("Seniors", 200), ("Choir", 30)])
   options = Options { seed: each(0..10) }
   expect outcome(network.choose_for_goal(201, 0, ["Mayor"], [], options)) == ("", true)
 
@@ -662,19 +551,14 @@ test "an estimate is refused for a bad number of choosing samples, though it dra
   expect school_town().estimate_round(starters, [], options) fails :bad_sample_count(0)
 }
 
-type Few = Int where 0 <= it < 5
-type Tenths = Int where 0 <= it <= 10
-
 test "any plan is whole, repeatable, and measured just as hand-picked starters are" (
   links: List<(Few, Few, Tenths)>,
   allowed: List<Few>,
   count: Few,
   seed: Int,
 ) {
-  var network = Network.new()
-  for n in 0..5 { network.add_node("{n}") }
-  for (from, to, tenths) in links { network.add_link("{from}", "{to}", F64(tenths) / 10.0) }
-  eligible = allowed.map(n => "{n}")
+  network = network_of(arrows_of(links), sizes_of([1; 5]))
+  eligible = names_of(allowed)
   options = Options { choosing_samples: 70, measuring_samples: 50, seed }
   if count > Set.of(allowed).size {
     expect network.choose_starters(count, eligible, options) fails :too_few_eligible(_)
@@ -682,34 +566,13 @@ test "any plan is whole, repeatable, and measured just as hand-picked starters a
   }
 
   plan = network.choose_starters(count, eligible, options)
-  names = names_in(plan)
+  names = names_in(plan.starters)
   expect names.size == count and Set.of(names).size == count
   expect names.all(name => eligible.has(name))
   expect plan == network.choose_starters(count, eligible.reversed(), options)
   expect plan.reach == network.estimate_reach(names, options)
   expect 0.0 <= plan.reach.low <= plan.reach.estimate <= plan.reach.high <= 5.0
-
-  var total = 0.0
-  for starter in plan.starters { total += starter.gain }
-  expect (total - plan.reach.estimate).abs() < 1e-12
-}
-
-type FewLinks = List<(Few, Few, Tenths)> where it.size <= 7
-
-fn arrows_of(links: [(Few, Few, Tenths)]) -> List<Arrow> {
-  links.map(((from, to, tenths)) => Arrow {
-    from: "{from}",
-    to: "{to}",
-    chance: F64(tenths) / 10.0,
-  })
-}
-
-// Each node's size, or none to leave them all unset.
-type FiveSizes = [Few; 5]?
-
-fn sizes_of(five: FiveSizes) -> Map<Text, Int> {
-  sizes = five else return Map()
-  Map.of(List.filled_by(5, n => n), n => ("{n}", Int(sizes[n])))
+  expect (sum_of_gains(plan.starters) - plan.reach.estimate).abs() < 1e-12
 }
 
 // No proof covers the odds. By luck alone, this would fail once in a trillion runs.
@@ -723,7 +586,7 @@ test "in any small network, the range holds the true reach" (
   var network = network_of(arrows, sizes_of(five))
   for n in 0..5 { network.add_node("{n}") }
   people = F64(people_in(network).size)
-  starters = chosen.map(n => "{n}")
+  starters = names_of(chosen)
   options = Options { measuring_samples: 4000, confidence: 1.0 - 1e-12, seed }
   reach = network.estimate_reach(starters, options)
 
@@ -742,7 +605,7 @@ test "in any small network, each of a round's ranges holds its true figure" (
 ) {
   arrows = arrows_of(links)
   network = network_of(arrows, sizes_of(sizes))
-  (starters, told) = (chosen.map(n => "{n}"), first_round.map(n => "{n}"))
+  (starters, told) = (names_of(chosen), names_of(first_round))
   options = Options { measuring_samples: 4000, confidence: 1.0 - 1e-12, seed }
   reach = network.estimate_round(starters, told, options)
 
@@ -755,87 +618,6 @@ test "in any small network, each of a round's ranges holds its true figure" (
   expect (reach.told.estimate + reach.added.estimate - reach.total.estimate).abs() < 1e-12
 }
 
-// Lists each node's name once for each of its people.
-fn people_in(network: Network) -> List<Text> {
-  network.names().flat_map(name => List.filled(network.size_of(name), name))
-}
-
-// The claims take their samples from the package's own code, so this draws them without it. The
-// choosing samples have the even streams, from 0, and the measuring ones have the odd, from 1.
-fn plain_samples(
-  arrows: [Arrow],
-  people: [Text],
-  seed: Int,
-  first: Int,
-  count: Size,
-) -> List<List<Text>> {
-  if people.is_empty() { return [] }
-  List.filled_by(count, number => {
-    var rng = random.stream(seed, first + 2 * number)
-    var sample: List<Text> = [people[rng.below(people.size)]], done = 0
-    while done < sample.size {
-      for arrow in arrows {
-        if arrow.to == sample[done] and rng.chance(arrow.chance) { sample.push_unique(arrow.from) }
-      }
-
-      done += 1
-    }
-
-    sample
-  })
-}
-
-fn plain_round(
-  arrows: [Arrow],
-  network: Network,
-  eligible: [Text],
-  told: [Text],
-  count: Size,
-  options: Options,
-) -> RoundPlan {
-  people = people_in(network)
-  var choosing = plain_samples(arrows, people, options.seed, 0, options.choosing_samples)
-  var measuring = plain_samples(arrows, people, options.seed, 1, options.measuring_samples)
-  all = measuring.size
-  choosing.retain(sample => not told.any(name => sample.has(name)))
-  measuring.retain(sample => not told.any(name => sample.has(name)))
-  untold = measuring.size
-
-  // The sort is stable, so nodes of one size stay in the order that they were added.
-  var left = network.names().filter(name => eligible.has(name) and not told.has(name))
-  left.sort_by(name => -people.count(person => person == name))
-  var starters = List<Starter>()
-  for _ in 0..count {
-    scores = left.map(name => choosing.count(sample => sample.has(name)))
-    newly_covered = scores.max() else panic("a node is left")
-    name = left.remove(scores.find(newly_covered) else panic("the best score is a score"))
-    gain = plain_reach(measuring.count(sample => sample.has(name)), people.size, options).estimate
-    starters.push(Starter { name, gain, newly_covered })
-    choosing.retain(sample => not sample.has(name))
-    measuring.retain(sample => not sample.has(name))
-  }
-
-  var reach = RoundReach { told: zero, added: zero, total: zero }
-  if told.size > 0 { reach.told = plain_reach(all - untold, people.size, options) }
-  if count > 0 {
-    reach.added = plain_reach(untold - measuring.size, people.size, options)
-  }
-
-  if told.size + count > 0 {
-    reach.total = plain_reach(all - measuring.size, people.size, options)
-  }
-
-  RoundPlan { starters, reach }
-}
-
-fn plain_reach(hits: Size, people: Size, options: Options) -> Reach {
-  share = F64(hits) / F64(options.measuring_samples)
-  (low, high) = interval.for_chance(hits, options.measuring_samples, options.confidence)
-  Reach { estimate: F64(people) * share, low: F64(people) * low, high: F64(people) * high }
-}
-
-type FewSamples = Int where 1 <= it <= 100
-
 test "a plan is just what the plain version gives" (
   links: List<(Few, Few, Tenths)>,
   five: FiveSizes,
@@ -846,7 +628,7 @@ test "a plan is just what the plain version gives" (
 ) {
   arrows = arrows_of(links)
   network = network_of(arrows, sizes_of(five))
-  eligible = network.names().filter(name => not ruled_out.any(n => "{n}" == name))
+  eligible = network.names().filter(name => not names_of(ruled_out).has(name))
   options = Options { choosing_samples, measuring_samples, seed }
   expect network.choose_starters(eligible.size, eligible, options).starters
     == plain_round(arrows, network, eligible, [], eligible.size, options).starters
@@ -864,8 +646,6 @@ test "so is a plan whose batches have several blocks" {
     == plain_round(tangle, network, network.names(), [], 4, options).starters
 }
 
-type FewNodes = List<Few> where it.size <= 3
-
 test "a round is just what the plain version gives, and is measured as my own starters are" (
   links: List<(Few, Few, Tenths)>,
   sizes: [Few; 5],
@@ -878,8 +658,8 @@ test "a round is just what the plain version gives, and is measured as my own st
 ) {
   arrows = arrows_of(links)
   network = network_of(arrows, sizes_of(sizes))
-  eligible = network.names().filter(name => not ruled_out.any(n => "{n}" == name))
-  told = first_round.map(n => "{n}")
+  eligible = network.names().filter(name => not names_of(ruled_out).has(name))
+  told = names_of(first_round)
   options = Options { choosing_samples, measuring_samples, seed }
   left = eligible.count(name => not told.has(name))
   expect network.choose_round(left + 1, told, eligible, options) fails :too_few_eligible(left)
@@ -887,69 +667,16 @@ test "a round is just what the plain version gives, and is measured as my own st
   count = min(wanted, left)
   plan = network.choose_round(count, told, eligible, options)
   expect plan == plain_round(arrows, network, eligible, told, count, options)
-  expect plan.reach == network.estimate_round(told + names_in_round(plan), told, options)
-
-  var gains = 0.0
-  for starter in plan.starters { gains += starter.gain }
-  expect (gains - plan.reach.added.estimate).abs() < 1e-12
+  expect plan.reach == network.estimate_round(told + names_in(plan.starters), told, options)
+  expect (sum_of_gains(plan.starters) - plan.reach.added.estimate).abs() < 1e-12
 }
 
 test "so is a round whose batches have several blocks" {
-  network = network_of(tangle, Map.of_pairs([("a", 0), ("c", 30), ("e", 7), ("f", 12)]))
+  network = sized_tangle()
   options = Options { choosing_samples: 4500, measuring_samples: 4321 }
   expect network.choose_round(3, told: ["b"], options: options)
     == plain_round(tangle, network, network.names(), ["b"], 3, options)
 }
-
-// Spreads the news forward, by just the links that can't fail.
-fn plain_certain(arrows: [Arrow], people: [Text], names: [Text]) -> Int {
-  var heard = Set.of(names)
-  for _ in arrows {
-    for arrow in arrows {
-      if arrow.chance == 1.0 and heard.has(arrow.from) { heard.add(arrow.to) }
-    }
-  }
-
-  people.count(name => heard.has(name))
-}
-
-// Tries a round with one more starter at a time. The stopping samples have the even streams from
-// 2^33.
-fn plain_goal_plan(
-  arrows: [Arrow],
-  network: Network,
-  eligible: [Text],
-  told: [Text],
-  goal: Int,
-  limit: Int,
-  options: Options,
-) -> GoalPlan {
-  people = people_in(network)
-  all = min(options.choosing_samples, options.measuring_samples)
-  stopping = plain_samples(arrows, people, options.seed, 1 << 33, all)
-  left = eligible.count(name => not told.has(name))
-  var round = plain_round(arrows, network, eligible, told, 0, options)
-  loop {
-    names = told + names_in_round(round)
-    hits = stopping.count(sample => names.any(name => sample.has(name)))
-    (low, _) = interval.for_chance(hits, all, options.confidence)
-    is_enough = plain_certain(arrows, people, names) >= goal or F64(people.size) * low >= F64(goal)
-    count = round.starters.size
-    if not is_enough and count < limit and count < left {
-      next = plain_round(arrows, network, eligible, told, count + 1, options)
-      if next.starters[count].newly_covered > 0 {
-        round = next
-        continue
-      }
-    }
-
-    is_met = is_enough or round.reach.total.low >= F64(goal)
-    return GoalPlan { starters: round.starters, reach: round.reach, is_met }
-  }
-}
-
-type SmallGoal = Int where 0 <= it <= 21
-type SmallLimit = Int where 0 <= it <= 6
 
 test "a plan for a goal is just what the plain version gives, and is a round of that size" (
   links: List<(Few, Few, Tenths)>,
@@ -964,8 +691,8 @@ test "a plan for a goal is just what the plain version gives, and is a round of 
 ) {
   arrows = arrows_of(links)
   network = network_of(arrows, sizes_of(sizes))
-  eligible = network.names().filter(name => not ruled_out.any(n => "{n}" == name))
-  told = first_round.map(n => "{n}")
+  eligible = network.names().filter(name => not names_of(ruled_out).has(name))
+  told = names_of(first_round)
   options = Options { choosing_samples, measuring_samples, seed }
   plan = network.choose_for_goal(goal, limit, told, eligible, options)
   expect plan == plain_goal_plan(arrows, network, eligible, told, goal, limit, options)
@@ -975,7 +702,7 @@ test "a plan for a goal is just what the plain version gives, and is a round of 
 }
 
 test "so is the plan for each goal in one network, close calls included" {
-  network = network_of(tangle, Map.of_pairs([("a", 0), ("c", 30), ("e", 7), ("f", 12)]))
+  network = sized_tangle()
   told: List<Text> = each("", "b").words().map(word => Text(word))
   limit = each(1, 6)
   options = Options {
@@ -997,14 +724,9 @@ test "so is the plan for each goal where many links are certain" (
   first_round: FewNodes,
   seed: Int,
 ) {
-  arrows = links.map(((from, to, is_sure)) => Arrow {
-    from: "{from}",
-    to: "{to}",
-    chance: if is_sure { 1.0 } else { 0.5 },
-  })
-
+  arrows = arrows_of(links.map(((from, to, is_sure)) => (from, to, if is_sure { 10 } else { 5 })))
   network = network_of(arrows, sizes_of(sizes))
-  told = first_round.map(n => "{n}")
+  told = names_of(first_round)
   options = Options { choosing_samples: 20, measuring_samples: 10, seed }
   for goal in 0..=people_in(network).size {
     expect network.choose_for_goal(goal, 5, told, options: options)
@@ -1041,11 +763,11 @@ test "in any small network, a goal that's met is truly reached" (
 ) {
   arrows = arrows_of(links)
   network = network_of(arrows, sizes_of(sizes))
-  told = first_round.map(n => "{n}")
+  told = names_of(first_round)
   options = Options { choosing_samples, measuring_samples, confidence: 1.0 - 1e-12, seed }
   for goal in 0..=people_in(network).size + 1 {
     plan = network.choose_for_goal(goal, limit, told, options: options)
-    truth = true_reach(arrows, told + plan.starters.map(starter => starter.name), sizes_of(sizes))
+    truth = true_reach(arrows, told + names_in(plan.starters), sizes_of(sizes))
     expect not plan.is_met or truth > F64(goal) - 1e-9
   }
 }
@@ -1078,7 +800,7 @@ test "stopping at a goal doesn't make the total's range miss more often than it 
   // would keep each lucky one, and measure again after the others. Its range would miss 55% of the
   // time, for the first goal if it went by the low end, and for the second if it went by the
   // estimate.
-  network = network_of([], Map.of_pairs([("told", 1000), ("next", 9000), ("rest", 10_000)]))
+  network = network_of([], [("told", 1000), ("next", 9000), ("rest", 10_000)])
   goal = each(1001, 1300)
   var misses = 0
   for seed in 0..2000 {
@@ -1093,7 +815,7 @@ test "stopping at a goal doesn't make the total's range miss more often than it 
 
 test "no starters are a plan too, even in an empty network" {
   plan = each(Network.new(), network_of(tangle)).choose_starters(0)
-  expect plan == Plan { starters: [], reach: Reach { estimate: 0.0, low: 0.0, high: 0.0 } }
+  expect plan == Plan { starters: [], reach: zero }
 }
 
 test "a choice that can't be made is refused" {
