@@ -1,6 +1,7 @@
-// Tries goals and ties at the default sample counts for 200 seeds, which is too slow for a test
-// that isn't optimized. test/seeds.sh runs it.
-import wordofmouth { GoalPlan, Network, Options }
+// Tests of goals and ties that have to hold for 200 seeds at the default sample counts. That's too
+// slow unless it's optimized, so this is a program, which test/many_seeds.sh builds and runs.
+import wordofmouth { GoalPlan, Options }
+import ../helpers { beside_a_city, names_in, network_of, ring_and_hermit, school_town, unlinked }
 
 const seeds = 200
 
@@ -10,24 +11,13 @@ fn check(holds: Bool, what: Str) {
   if not holds { fail Unexpected { what } }
 }
 
-fn network_of(sizes: [(Str, Int)]) -> Network {
-  var network = Network.new()
-  for (name, size) in sizes {
-    network.add_node(name)
-    network.set_size(name, size)
-  }
-
-  network
-}
-
 fn check_met(plan: GoalPlan, expected: [Text], options: Options) {
-  names = plan.starters.map(starter => starter.name)
+  names = names_in(plan.starters)
   check(plan.is_met and names == expected, "expected {expected} with {options}, and got {plan}")
 }
 
 fn check_certain_groups() {
-  var town = network_of([("School", 400), ("Scouts", 50), ("Choir", 30)])
-  town.add_link("School", "Scouts", 0.8)
+  town = school_town()
   for confidence in [0.5, 0.95, 0.99] {
     for seed in 0..seeds {
       options = Options { confidence, seed }
@@ -40,9 +30,7 @@ fn check_certain_groups() {
 }
 
 fn check_certain_links() {
-  var ring = Network.new()
-  for (from, to) in [("A", "B"), ("B", "C"), ("C", "A")] { ring.add_link(from, to, 1.0) }
-  ring.add_node("D")
+  ring = ring_and_hermit()
   for seed in 0..seeds {
     options = Options { seed }
     check_met(ring.choose_for_goal(3, 4, [], none, options), ["A"], options)
@@ -52,8 +40,8 @@ fn check_certain_links() {
 }
 
 fn check_a_thousand_people() {
-  var network = Network.new(), exact = 0
-  for n in 0..1000 { network.add_node("{n}") }
+  network = unlinked(1000)
+  var exact = 0
   for seed in 0..seeds {
     plan = network.choose_for_goal(100, limit: 1000, options: Options { seed })
     check(plan.is_met and plan.starters.size <= 100, "100 of 1,000 with seed {seed}")
@@ -64,7 +52,7 @@ fn check_a_thousand_people() {
 }
 
 fn check_a_goal_out_of_reach() {
-  network = network_of([("A", 5), ("Rest", 1_000_000)])
+  network = network_of([], [("A", 5), ("Rest", 1_000_000)])
   var met = 0
   for seed in 0..seeds {
     if network.choose_for_goal(10, 5, [], ["A"], Options { seed }).is_met { met += 1 }
@@ -74,16 +62,10 @@ fn check_a_goal_out_of_reach() {
 }
 
 fn check_ties_beside_a_city() {
-  network = network_of([
-    ("Newspaper", 0),
-    ("City", 8_000_000),
-    ("Chess club", 6),
-    ("Choir", 30),
-    ("Scouts", 50),
-  ])
+  network = beside_a_city(8_000_000)
   for seed in 0..seeds {
     plan = network.choose_round(3, told: ["City"], options: Options { seed })
-    names = plan.starters.map(starter => starter.name)
+    names = names_in(plan.starters)
     check(names.sorted() == ["Chess club", "Choir", "Scouts"], "{names} with seed {seed}")
   }
 }

@@ -4,5 +4,5 @@ set -e
 work=$(mktemp -d)
 trap 'rm -rf "$work"' EXIT
 
-stet build seeds/main.stet -o "$work/seeds"
-"$work/seeds"
+stet build tests/many_seeds/main.stet -o "$work/many_seeds"
+"$work/many_seeds"
