@@ -15,37 +15,40 @@ fn random_network(node_count: Size, chance: F64) -> Network {
   network
 }
 
-fn run(node_count: Size, chance: F64, starter_count: Size, samples: Int, has_round: Bool = false) {
-  start = Clock.monotonic()
-  var network = random_network(node_count, chance)
-  built = Clock.monotonic()
-  options = Options { choosing_samples: samples, measuring_samples: samples }
-  plan = network.choose_starters(starter_count, options: options)
-  Log.line("built in {built - start}, and chose in {Clock.monotonic() - built}")
-
-  Console.print("{node_count} nodes: {plan.reach}")
-  for starter in plan.starters { Console.print("  {starter}") }
-  if has_round { run_round(edit network, starter_count, options) }
+fn options_with(samples: Int) -> Options {
+  Options { choosing_samples: samples, measuring_samples: samples }
 }
 
-// Gives the nodes uneven sizes, and tells one in 200. This should take about as long as before.
-fn run_round(edit network: Network, starter_count: Size, options: Options) {
-  var rng = random.new(2)
-  for name in network.names() { network.set_size(name, rng.below(1 + rng.below(2000))) }
-  told = network.names().filter(_ => rng.below(200) == 0)
-
+fn time_building(node_count: Size, chance: F64) -> Network {
   start = Clock.monotonic()
-  plan = network.choose_round(starter_count, told, options: options)
+  network = random_network(node_count, chance)
+  Log.line("built in {Clock.monotonic() - start}")
+  network
+}
+
+fn time_starters(network: Network, count: Size, options: Options) {
+  start = Clock.monotonic()
+  plan = network.choose_starters(count, options: options)
+  Log.line("chose starters in {Clock.monotonic() - start}")
+
+  Console.print("{network.names().size} nodes: {plan.reach}")
+  for starter in plan.starters { Console.print("  {starter}") }
+}
+
+// Returns the round's total. This should take about as long as choosing starters.
+fn time_round(network: Network, count: Size, told: [Text], options: Options) -> Int {
+  start = Clock.monotonic()
+  plan = network.choose_round(count, told, options: options)
   Log.line("with sizes, chose a round in {Clock.monotonic() - start}")
 
   Console.print("{told.size} told: {plan.reach}")
   for starter in plan.starters { Console.print("  {starter}") }
-  run_goal(network, plan.reach.total.estimate.to_int() else panic("it's finite"), told, options)
+  plan.reach.total.estimate.to_int() else panic("it's finite")
 }
 
-// Asks for the round's total as a goal, with no real limit. This should take a few more
-// starters, and at most twice as long.
-fn run_goal(network: Network, goal: Int, told: [Text], options: Options) {
+// There's no real limit. For a round's total, this should take a few more starters than that round,
+// and at most twice as long.
+fn time_goal(network: Network, goal: Int, told: [Text], options: Options) {
   start = Clock.monotonic()
   plan = network.choose_for_goal(goal, Int.max_value(), told, options: options)
   Log.line("chose for a goal in {Clock.monotonic() - start}")
@@ -54,7 +57,19 @@ fn run_goal(network: Network, goal: Int, told: [Text], options: Options) {
 }
 
 fn main() {
-  // In the first network news dies out, so samples are small. In the second it catches on.
-  run(1_000_000, 0.08, 1000, 1_000_000, has_round: true)
-  run(2000, 0.3, 50, 100_000)
+  // In this network news dies out, so samples are small.
+  var quiet = time_building(1_000_000, 0.08)
+  options = options_with(samples: 1_000_000)
+  time_starters(quiet, 1000, options)
+
+  // Now its nodes have uneven sizes, and one in 200 is told.
+  var rng = random.new(2)
+  for name in quiet.names() { quiet.set_size(name, rng.below(1 + rng.below(2000))) }
+  told = quiet.names().filter(_ => rng.below(200) == 0)
+  total = time_round(quiet, 1000, told, options)
+  time_goal(quiet, total, told, options)
+
+  // In this one news catches on, so samples are large.
+  lively = time_building(2000, 0.3)
+  time_starters(lively, 50, options_with(samples: 100_000))
 }
