@@ -79,6 +79,13 @@ pub fn ring_and_hermit() -> Network {
 
 pub const quick = Options { choosing_samples: 5000, measuring_samples: 5000 }
 
+pub const seed_seven = Options {
+  choosing_samples: 1000,
+  measuring_samples: 500,
+  confidence: 0.9,
+  seed: 7,
+}
+
 pub const zero = Reach { estimate: 0.0, low: 0.0, high: 0.0 }
 pub const all_zero = RoundReach { told: zero, added: zero, total: zero }
 
@@ -96,4 +103,8 @@ pub fn sum_of_gains(starters: [Starter]) -> F64 {
 // Allows for the luck of 100,000 samples among this many people: over six standard errors.
 pub fn is_about(found: F64, expected: F64, people: F64) -> Bool {
   (found - expected).abs() <= 0.02 * (expected * (people - expected)).sqrt()
+}
+
+pub fn to_two_places(reach: Reach) -> Text {
+  "{reach.estimate.to_fixed(2)} ({reach.low.to_fixed(2)} to {reach.high.to_fixed(2)})"
 }
