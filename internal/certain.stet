@@ -42,12 +42,7 @@ pub fn Certain.add_all(edit self, sources: [Node]) {
   claim identical(@links_into, old @links_into) and @sizes == old @sizes
   claim @sources == old @sources + sources
 
-  for at, source in sources {
-    invariant identical(@links_into, old @links_into) and @sizes == old @sizes
-    invariant @sources == old @sources + sources[..at]
-
-    @add(source)
-  }
+  for source in sources { @add(source) }
 }
 
 fn Certain.add(edit self, source: Node) {

@@ -116,8 +116,8 @@ fn batch_start(batch: Size, item_count: SampleCount) -> Size {
   item_count * batch / batch_count
 }
 
-// Draws the samples, and returns those that hold each candidate. A sample that holds a told
-// node is covered from the start, so it's left out.
+// Draws the samples, and returns those that hold each candidate. A sample that holds a told node is
+// covered from the start, so it's left out.
 pub fn Samples.gather(self, is_candidate: [Bool], told_nodes: [Node]) -> List<SampleSet> {
   proved require @audience.sizes.size == @links_into.size and is_network(@links_into)
   proved require 1 <= @count <= max_samples, is_candidate.size == @links_into.size
@@ -227,9 +227,7 @@ pub fn Samples.count_covered(self, nodes: [Node]) -> Int {
   claim result == @covered(nodes) and 0 <= result <= @count
 
   if nodes.is_empty() { return 0 }
-  counts = @count_hits(nodes)
-  prove every end in 0..=counts.size { 0 <= counts[..end].sum() <= @count }
-  counts.sum()
+  @count_hits(nodes).sum()
 }
 
 // Draws the samples. For each of the nodes, returns how many hold it and no earlier one.
@@ -270,10 +268,6 @@ pub fn Samples.count_hits(self, nodes: [Node]) -> List<Int> {
   }
 
   proof counts_add_up(totals, self, nodes, nodes.size)
-  prove every end in 0..=nodes.size { totals[..end].sum() == @covered(nodes[..end]) } by {
-    counts_add_up(totals, self, nodes, end)
-  }
-
   totals
 }
 

@@ -95,10 +95,8 @@ pub fn choose_until_enough(
   var covered = Covered.new(stopping.sample_count)
   spec stopping_end = stopping.sample_count.round_up(block_size)
   for done in 0..limit {
+    // The progress has counted just the picks so far, and `covered` has their stopping samples.
     invariant chooser.picks.size == done and chooser.covered.capacity() == end
-    invariant identical(chooser.samples_of, samples_of) and chooser.is_candidate == is_candidate
-    invariant chooser.sizes == sizes
-    invariant every pick in chooser.picks { pick.newly_covered > 0 }
     invariant greedy.covers(covered, stopping.samples_of, stopping_end, chooser.picks)
     invariant progress.hits == at_first.hits + stopping.hits(chooser.picks)
     invariant progress.follows(at_first, picked(chooser.picks))

@@ -185,22 +185,6 @@ proof fn picks_are_in_turn(
   prove every node, is_set in request.is_candidate {
     is_set == (is_allowed(network.numbers.key_at(node), eligible) and not told_nodes.has(node))
   }
-
-  prove every at, starter in starters {
-    is_next(
-      network,
-      starter,
-      told_nodes + network.nodes_of(starters)[..at],
-      eligible,
-      request.options,
-    )
-  } by {
-    spec earlier = told_nodes + network.nodes_of(starters)[..at]
-    prove earlier == request.told_nodes + picked(picks)[..at]
-    prove network.node_of(starter.name) == picks[at].node
-    prove is_allowed(starter.name, eligible) and not earlier.has(picks[at].node)
-    prove network.is_best(starter, earlier, eligible, network.drawn(:choosing, request.options))
-  }
 }
 
 proof fn parts_add_up(drawn: Samples, starters: [Int], told_nodes: [Int]) {

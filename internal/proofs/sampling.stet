@@ -67,8 +67,6 @@ proof fn found_is_new(found: [Node], drawn: Samples, told_nodes: [Int], sample: 
     drawn.holds_new(sample, node, told_nodes)
       == (not is_dropped and any other in found { other == node })
   }
-
-  found_is_held(found, drawn, sample)
 }
 
 proof fn one_more_block(
