@@ -89,7 +89,7 @@ if for_goal.is_met { Console.print("A goal of 500 takes {for_goal.starters.size}
 ```text
 A goal of 500 takes 2 starters
 ```
-`choose_for_goal(goal, limit, told, eligible, options)` returns a `GoalPlan`, which is the round with that many starters, and `is_met`. **Falling short isn't a refusal**, so look at `is_met`. A negative goal or limit fails with `BadGoal`, and a bad name or option is refused even if no starter is needed.
+`choose_for_goal(goal, limit, told, eligible, options)` returns a `GoalPlan`, which has the `starters` and `reach` of the round with that many starters, and `is_met`. Only `goal` and `limit` are needed. **Falling short isn't a refusal**, so look at `is_met`. A negative goal or limit fails with `BadGoal`, and a bad name or option is refused even if no starter is needed.
 
 The people whom any told nodes reach count toward the goal, so a plan may need no starters. It stops, and is met, as soon as either of these is so:
 
